@@ -3,15 +3,11 @@
 import random { Rng }
 import ./calendar { Week, most_workers, week_count }
 import ./flowers { Flower }
+import ./rolls { Crowd, Face }
 
 pub type Summer = Int where 1 <= it <= 99_999, "Choose a number from 1 to 99999."
 
-pub const highest_face = 9
-pub type Face = Int where 0 <= it <= highest_face
 pub type Die = List<Face> where it.size == 6
-
-// How many bees reached a patch before this one, in the same week.
-pub type Crowd = Int where 0 <= it < most_workers
 
 type Percent = Int where 0 <= it <= 100
 

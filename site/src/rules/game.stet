@@ -1,0 +1,82 @@
+// A summer in play: the bees go out, their rolls are recorded, and their nectar is poured.
+import ./calendar { Week, week_count, workers_in }
+import ./flowers { Flower }
+import ./meadow { Meadow, Summer }
+import ./rolls { Crowd, Roll }
+
+// Where each worker is to go.
+pub type Plan = List<Flower>
+
+// One unit of nectar. `roll` is the position in the record of the roll that brought it.
+pub data Drop { roll: Int, flower: Flower }
+
+pub type Game {
+  pub readonly meadow: Meadow,
+  pub readonly weeks_played: Int = 0,
+  pub readonly rolls: List<Roll> = [],
+  pub readonly drops: List<Drop> = [],
+}
+  claim 0 <= @weeks_played <= week_count
+  // Every recorded roll is from a week that's been played, and is a face that its die had then.
+  claim every roll in @rolls { roll.week < @weeks_played and is_fair(roll, @meadow) }
+  // Every drop traces to one recorded roll, which was made at that drop's flower.
+  claim every drop in @drops { traces_to(drop, @rolls) }
+  // Every roll has just as many drops as it earned, so none is lost and none is made up.
+  claim every i in 0..@rolls.size { @drops.count(drop => drop.roll == i) == @rolls[i].nectar() }
+
+spec fn is_fair(roll: Roll, meadow: Meadow) -> Bool {
+  meadow.die(roll.flower, roll.week).has(roll.face)
+}
+
+spec fn traces_to(drop: Drop, rolls: [Roll]) -> Bool {
+  0 <= drop.roll < rolls.size and rolls[drop.roll].flower == drop.flower
+}
+
+pub fn Game.new(summer: Summer) -> Game { Game { meadow: Meadow(summer) } }
+
+// A saved game is only its summer and its plans. This stops at the first plan that's refused.
+pub fn Game.replay(summer: Summer, plans: [Plan]) -> Game {
+  // Whatever is played, the blooms are the ones that were dealt before play began.
+  claim result.meadow == Meadow(summer)
+
+  var game = Game(summer)
+  for plan in plans {
+    if not game.play(plan) { break }
+  }
+
+  game
+}
+
+// The week that's next, or none once the summer is over.
+pub fn Game.week(self) -> Week? { Week.of(@weeks_played) }
+
+// Plays a week. It returns false if the summer is over, or the plan isn't for just the workers
+// that the hive has.
+pub fn Game.play(edit self, plan: [Flower]) -> Bool {
+  claim result == (old @week() is some(week) and plan.size == workers_in(week))
+  claim if result { @weeks_played == old @weeks_played + 1 } else { identical(self, old self) }
+  claim identical(@meadow, old @meadow)
+
+  // What's been recorded or poured is never changed.
+  claim @rolls.starts_with(old @rolls) and @drops.starts_with(old @drops)
+
+  week = @week() else return false
+  if plan.size != workers_in(week) { return false }
+
+  @weeks_played += 1
+  for flower in Flower.all {
+    for crowd in 0..bees_at(plan, flower) { @visit(flower, week, crowd) }
+  }
+
+  true
+}
+
+pub fn bees_at(plan: [Flower], flower: Flower) -> Int { plan.count(other => other == flower) }
+
+fn Game.visit(edit self, flower: Flower, week: Week, crowd: Crowd) {
+  proved require week < @weeks_played
+
+  roll = Roll { week, flower, crowd, face: @meadow.roll(flower, week, crowd) }
+  @drops.grow_by(roll.nectar(), Drop { roll: @rolls.size, flower })
+  @rolls.push(roll)
+}
