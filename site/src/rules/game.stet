@@ -1,14 +1,12 @@
 // A summer in play: the bees go out, their rolls are recorded, and their nectar is poured.
 import ./calendar { Week, week_count, workers_in }
 import ./flowers { Flower }
+import ./honey { Drop, open_jar }
 import ./meadow { Meadow, Summer }
 import ./rolls { Crowd, Roll }
 
 // Where each worker is to go.
 pub type Plan = List<Flower>
-
-// One unit of nectar. `roll` is the position in the record of the roll that brought it.
-pub data Drop { roll: Int, flower: Flower }
 
 pub type Game {
   pub readonly meadow: Meadow,
@@ -64,7 +62,7 @@ pub fn Game.play(edit self, plan: [Flower]) -> Bool {
   if plan.size != workers_in(week) { return false }
 
   @weeks_played += 1
-  for flower in Flower.all {
+  for flower in pouring_order(plan, open_jar(@drops).leader()) {
     for crowd in 0..bees_at(plan, flower) { @visit(flower, week, crowd) }
   }
 
@@ -72,6 +70,12 @@ pub fn Game.play(edit self, plan: [Flower]) -> Bool {
 }
 
 pub fn bees_at(plan: [Flower], flower: Flower) -> Int { plan.count(other => other == flower) }
+
+// The flower that leads the open jar is poured first, and then the larger parties of bees. That
+// keeps a lone explorer's nectar from crowding out the main crop.
+fn pouring_order(plan: [Flower], leader: Flower?) -> List<Flower> {
+  Flower.all.sorted_by(flower => (flower != leader, -bees_at(plan, flower)))
+}
 
 fn Game.visit(edit self, flower: Flower, week: Week, crowd: Crowd) {
   proved require week < @weeks_played

@@ -31,3 +31,9 @@ test "a bee's luck doesn't depend on where the others went" {
   visits = Game.replay(7, scattered).rolls.filter(roll => roll.flower == :sunspur)
   expect visits.size == 20 and visits.all(roll => loyal_rolls.has(roll))
 }
+
+test "the open jar's flower is poured first, and then the larger parties" {
+  plan: Plan = [:moonclover, :fenstar, :fenstar, :fenstar, :sunspur]
+  expect pouring_order(plan, :sunspur)[..3] == [:sunspur, :fenstar, :moonclover]
+  expect pouring_order(plan, none)[..3] == [:fenstar, :moonclover, :sunspur]
+}

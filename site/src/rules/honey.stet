@@ -1,0 +1,99 @@
+// Jars of honey: what's in each, what color that makes, and what it sells for.
+import ./flowers { Channel, Color, Flower }
+
+pub const jar_size = 30
+
+// One unit of nectar. `roll` is the position in the record of the roll that brought it.
+pub data Drop { roll: Int, flower: Flower }
+
+// A jar's grade goes by how many of its drops came from one flower.
+pub table Grade | least_drops: Int | coins_a_drop: Int {
+  blend         | 0                | 2
+  varietal      | 16               | 3
+  prize         | 24               | 4
+}
+
+// The drops are in the order in which they were poured.
+pub data Jar { drops: List<Drop> = [] }
+
+// Fills one jar after another.
+pub fn fill_jars(drops: [Drop]) -> List<Jar> {
+  // Each drop is in exactly one jar, and the jars hold nothing else.
+  claim result.flat_map(jar => jar.drops) == drops
+  claim every jar in result { 1 <= jar.drops.size <= jar_size }
+  claim every i in 0..result.size - 1 { result[i].drops.size == jar_size }
+
+  var jars = List<Jar>(), poured = 0
+  while poured < drops.size {
+    invariant poured == drops.size or jars.all(jar => jar.is_full())
+
+    brim = min(poured + jar_size, drops.size)
+    jars.push(Jar { drops: drops[poured..brim] })
+    poured = brim
+  }
+
+  jars
+}
+
+// The jar that the next drop will go into, which is empty if the last one has just been filled.
+pub fn open_jar(drops: [Drop]) -> Jar { Jar { drops: drops[drops.size - drops.size % jar_size..] } }
+
+pub fn Jar.is_full(self) -> Bool { @drops.size == jar_size }
+
+pub fn Jar.drops_of(self, flower: Flower) -> Int { @drops.count(drop => drop.flower == flower) }
+
+// The flowers that are in the jar, from the most drops to the fewest.
+pub fn Jar.flowers(self) -> List<Flower> {
+  Flower.all.filter(flower => @drops_of(flower) > 0).sorted_by(flower => -@drops_of(flower))
+}
+
+pub fn Jar.leader(self) -> Flower? { @flowers().first() }
+
+pub fn Jar.grade(self) -> Grade {
+  if @reaches(:prize) { :prize } else if @reaches(:varietal) { :varietal } else { :blend }
+}
+
+fn Jar.reaches(self, grade: Grade) -> Bool {
+  Flower.all.any(flower => @drops_of(flower) >= grade.least_drops)
+}
+
+pub fn Jar.price(self) -> Int {
+  // A jar pays extra just when one flower fills more than half of it.
+  claim (result > 2 * @drops.size)
+    == (any flower: Flower { 2 * @drops.count(drop => drop.flower == flower) > jar_size })
+
+  @drops.size * @grade().coins_a_drop
+}
+
+// More nectar never makes a jar worth less, whichever flower it's from.
+pub proof fn no_drop_spoils_a_jar(jar: Jar, fuller: Jar, drop: Drop) {
+  require fuller.drops == jar.drops + [drop] and fuller.drops.size <= jar_size
+  claim fuller.price() > jar.price()
+}
+
+pub fn earnings(drops: [Drop]) -> Int { fill_jars(drops).sum(jar => jar.price()) }
+
+pub fn Jar.color(self) -> Color? {
+  claim (result is none) == @drops.is_empty()
+
+  // Every drop has an equal part in the color, and nothing else has any.
+  claim if result is some(color) {
+    is_nearest(color.red, @drops.sum(drop => drop.flower.honey.red), @drops.size)
+      and is_nearest(color.green, @drops.sum(drop => drop.flower.honey.green), @drops.size)
+      and is_nearest(color.blue, @drops.sum(drop => drop.flower.honey.blue), @drops.size)
+  }
+
+  if @drops.is_empty() { return none }
+  Color {
+    red: mean(@drops.sum(drop => drop.flower.honey.red), @drops.size),
+    green: mean(@drops.sum(drop => drop.flower.honey.green), @drops.size),
+    blue: mean(@drops.sum(drop => drop.flower.honey.blue), @drops.size),
+  }
+}
+
+// No whole number is nearer than `level` to total / count.
+spec fn is_nearest(level: Int, total: Int, count: Int) -> Bool {
+  -count <= 2 * (level * count - total) <= count
+}
+
+fn mean(total: Int, count: Int) -> Channel { (2 * total + count) / (2 * count) }

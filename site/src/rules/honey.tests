@@ -1,0 +1,40 @@
+fn jar_of(layers: [(Flower, Int)]) -> Jar {
+  Jar { drops: layers.flat_map(((flower, count)) => List.filled(count, Drop { roll: 0, flower })) }
+}
+
+test "exactly half a jar isn't mostly one flower" {
+  expect jar_of([(:sunspur, 15), (:fenstar, 15)]).price() == 60
+  expect jar_of([(:sunspur, 14), (:fenstar, 16)]).price() == 90
+}
+
+test "a prize takes 24 drops, which needn't be together" {
+  expect jar_of([(:sunspur, 20), (:fenstar, 7), (:sunspur, 3)]).price() == 90
+  expect jar_of([(:sunspur, 20), (:fenstar, 6), (:sunspur, 4)]).price() == 120
+}
+
+test "a jar that's left unfinished needs as many drops for a grade as any other" {
+  expect jar_of([(:duskbell, 15)]).price() == 30
+  expect jar_of([(:duskbell, 16)]).price() == 48
+}
+
+test "honey from one flower has that flower's color" (flower: Flower) {
+  expect jar_of([(flower, 7)]).color() == flower.honey
+}
+
+test "a blend's color is weighed by its drops" {
+  // Red is (20 × 246 + 10 × 112) / 30, which is 201.3.
+  expect jar_of([(:sunspur, 20), (:duskbell, 10)]).color()
+    == Color { red: 201, green: 132, blue: 56 }
+}
+
+test "a jar's flowers are listed from the most drops to the fewest" {
+  jar = jar_of([(:moonclover, 2), (:fenstar, 9), (:duskbell, 5)])
+  expect jar.flowers() == [:fenstar, :duskbell, :moonclover]
+  expect jar_of([]).leader() is none
+}
+
+test "the open jar has what the full ones couldn't hold" {
+  expect open_jar(jar_of([(:sunspur, 60)]).drops) == Jar {}
+  expect open_jar(jar_of([(:sunspur, 61), (:fenstar, 2)]).drops)
+    == jar_of([(:sunspur, 1), (:fenstar, 2)])
+}
