@@ -1,0 +1,67 @@
+// What can be told once the summer is over, and the dice are no longer secret.
+import ./calendar { Week, week_count }
+import ./flowers { Flower }
+import ./game { Game, Plan }
+import ./honey { earnings }
+import ./meadow { Meadow, Summer }
+import ./rolls { Roll }
+import ./scout
+
+// A patch counts as in bloom while its die averages this much or more.
+pub const blooming_face = 4.0
+
+pub fn mean_face(meadow: Meadow, flower: Flower, week: Week) -> F64 {
+  mean_nectar(meadow, flower, week, 0)
+}
+
+fn mean_nectar(meadow: Meadow, flower: Flower, week: Week, crowd: Int) -> F64 {
+  die = meadow.die(flower, week)
+  F64(die.sum(face => Roll { week, flower, crowd, face }.nectar())) / F64(die.size)
+}
+
+pub fn was_visited(game: Game, flower: Flower, week: Week) -> Bool {
+  game.rolls.any(roll => roll.flower == flower and roll.week == week)
+}
+
+// How one flower's summer went. Each week of its bloom is either caught or missed.
+pub data Bloom { key flower: Flower, peak: Week, caught: List<Week>, missed: List<Week> }
+
+pub fn blooms(game: Game) -> List<Bloom> { Flower.all.map(flower => bloom_of(game, flower)) }
+
+fn bloom_of(game: Game, flower: Flower) -> Bloom {
+  var bloom = Bloom { flower, peak: 0, caught: [], missed: [] }
+  for week in 0..week_count {
+    face = mean_face(game.meadow, flower, week)
+    if face > mean_face(game.meadow, flower, bloom.peak) { bloom.peak = week }
+    if face < blooming_face { continue }
+    if was_visited(game, flower, week) { bloom.caught.push(week) } else { bloom.missed.push(week) }
+  }
+
+  bloom
+}
+
+// What the summer earns if the scout's advice is followed every week.
+pub fn scouts_earnings(summer: Summer) -> Int {
+  earnings_by(summer, (game, week) => scout.advise(game.rolls, week))
+}
+
+// What it earns for a keeper who knows every die's faces, though not how they'll land. She shares
+// out her bees as the scout does, so this is a good score and not the best possible.
+pub fn almanacs_earnings(summer: Summer) -> Int {
+  earnings_by(summer, (game, week) => informed_plan(game.meadow, week))
+}
+
+fn informed_plan(meadow: Meadow, week: Week) -> Plan {
+  best = Flower.all.max_by(flower => mean_face(meadow, flower, week).ordered_bits())
+  scout.share_out(week, best, (flower, crowd) => mean_nectar(meadow, flower, week, crowd))
+}
+
+fn earnings_by(summer: Summer, choose: fn(Game, Week) -> Plan) -> Int {
+  var game = Game(summer)
+  for week in 0..week_count {
+    plan = choose(game, week)
+    if not game.play(plan) { panic("a plan didn't use the week's workers") }
+  }
+
+  earnings(game.drops)
+}

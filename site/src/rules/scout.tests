@@ -1,0 +1,52 @@
+fn rolled(flower: Flower, week: Week, faces: [Int]) -> List<Roll> {
+  List.filled_by(faces.size, crowd => Roll { week, flower, crowd, face: faces[crowd] })
+}
+
+fn poor_everywhere_but(spared: [Flower], week: Week) -> List<Roll> {
+  Flower.all
+    .filter(flower => not spared.has(flower))
+    .flat_map(flower => rolled(flower, week, [0, 0]))
+}
+
+test "a roll counts half as much for each week of its age" {
+  rolls = rolled(:sunspur, 0, [9]) + rolled(:sunspur, 2, [4]) + rolled(:fenstar, 2, [1])
+  reading = read_patch(rolls, :sunspur, 3)
+  expect reading.estimate() == 5.0  // This is (9 + 4 × 4) / 5.
+  expect reading.last_visit == 2
+  expect read_patch(rolls.reversed(), :sunspur, 3) == reading
+}
+
+test "the estimate is of the die, and isn't lowered by crowding" {
+  expect read_patch(rolled(:sunspur, 0, [6, 6, 6]), :sunspur, 1).estimate() == 6.0
+}
+
+test "an untried patch has no estimate, but a barren one has" {
+  rolls = rolled(:fenstar, 0, [0])
+  expect read_patch(rolls, :sunspur, 20).estimate() is none
+  expect read_patch(rolls, :fenstar, 20).estimate() == 0.0
+}
+
+test "the scout grows less sure of a patch that's left alone" {
+  rolls = rolled(:sunspur, 0, [5])
+  expect [1, 3, 5].map(now => read_patch(rolls, :sunspur, now).certainty()) == [0.8, 0.5, 0.2]
+}
+
+test "knowing nothing, she sends each bee to a different patch" {
+  expect Set.of(advise([], 0)).size == 5
+}
+
+test "she sends most bees to a rich patch, and one to a patch that's untried" {
+  rolls = rolled(:sunspur, 0, [8]) + poor_everywhere_but([:sunspur, :fenstar], 0)
+  expect advise(rolls, 1).sorted_by(flower => Int(flower))
+    == [:sunspur, :sunspur, :sunspur, :sunspur, :fenstar]
+}
+
+test "she gives a barren patch another try only once the news is old" {
+  others = rolled(:sunspur, 9, [7]) + poor_everywhere_but([:sunspur, :fenstar], 9)
+  expect not advise(rolled(:fenstar, 9, [0]) + others, 10).has(:fenstar)
+  expect advise(rolled(:fenstar, 4, [0]) + others, 10).has(:fenstar)
+}
+
+test "rolls that haven't been seen yet make no difference" (rolls: List<Roll>, week: Week) {
+  expect advise(rolls, week) == advise(rolls.filter(roll => roll.week < week), week)
+}
