@@ -1,9 +1,13 @@
 // A Summer of Unknown Flowers, a game of bees and hidden dice.
+import ./session
+import ./views/controls { Controls }
+import ./views/masthead { Masthead }
 import ./views/meadow { MeadowView }
 
 view Page() {
   <main class="light">
-    <header><h1>"A Summer of Unknown Flowers"</h1></header>
+    <Masthead/>
     <MeadowView/>
+    if session.game.week() is not none { <Controls/> }
   </main>
 }

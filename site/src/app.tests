@@ -1,4 +1,6 @@
 import test_tabs { css, open_tab, wait }
+import ./player { opening, place, play, resume }
+import ./rules/samples { plans_from }
 
 with test_tabs
 
@@ -10,4 +12,80 @@ test "the meadow has sky above and grass below, at any size" {
     (tab.color_at(css("#scenery"), 180.0, 2.0), tab.color_at(css("#scenery"), 340.0, 400.0))
   expect sky.b > sky.r
   expect grass.g > grass.r > grass.b
+}
+
+test "three weeks are played, and the signs and the purse follow the rolls" {
+  tab = resume(7, [])
+  for week, coins in [38, 134, 216] {
+    play(tab, opening[week])
+    wait(3s)
+    expect tab.texts(css("#date, #coins")) == ["Week {week + 2} of 20 · May", "{coins} coins"]
+  }
+
+  expect tab.texts(css(".sign small")) == [
+    "About 6.8 · fresh", "About 1.0 · 3 weeks old", "Untried",
+    "About 3.6 · fresh", "About 3.8 · fresh", "About 1.0 · 3 weeks old",
+  ]
+}
+
+test "the bees can't be sent until all are placed, and there are no more to place" {
+  tab = resume(7, [])
+  place(tab, [:sunspur, :sunspur, :fenstar, :sunspur])
+  expect tab.is_visible("Choose a patch for 1 more bee.") and tab.is_disabled("Send the bees")
+  place(tab, [:fenstar, :duskbell])
+  expect tab.texts(css(".party")) == ["3", "2"] and tab.is_enabled("Send the bees")
+  tab.click("Take a bee off Sunspur")
+  expect tab.texts(css(".party")) == ["2", "2"] and tab.is_disabled("Send the bees")
+  tab.click("Clear")
+  expect tab.is_visible("Choose patches for your 5 bees.")
+}
+
+test "a double click plays only one week" {
+  tab = resume(7, [])
+  place(tab, opening[0])
+  tab.double_click("Send the bees")
+  wait(3s)
+  expect tab.is_visible("Week 2")
+}
+
+test "Same again leaves a new bee to place when the colony grows" {
+  tab = resume(7, plans_from([:sunspur])[..4])
+  tab.click("Same again")
+  expect tab.texts(css("#sunspur .party")) == ["5"]
+  expect tab.is_visible("Choose a patch for 1 more bee.")
+}
+
+test "Same again drops a bee when the colony shrinks" {
+  tab = resume(7, plans_from([:sunspur])[..14])
+  tab.click("Same again")
+  expect tab.texts(css("#sunspur .party")) == ["6"] and tab.is_enabled("Send the bees")
+}
+
+test "a reload keeps the game, and doesn't roll again" {
+  tab = resume(7, opening[..2])
+  play(tab, opening[2])
+  tab.reload()
+  expect tab.texts(css("#date, #coins")) == ["Week 4 of 20 · May", "216 coins"]
+}
+
+test "a week that's played in another tab replaces the plan that was being made" {
+  first = resume(7, [])
+  second = open_tab("/")
+  second.set_frame_rate(5)
+  place(first, opening[1])
+  play(second, opening[0])
+  wait(3s)
+  expect first.is_visible("Week 2") and first.is_disabled("Send the bees")
+  play(first, opening[1])
+  wait(3s)
+  expect second.texts(css("#coins")) == ["134 coins"]
+}
+
+test "a damaged save still gives a game that can be played" {
+  tab = resume(7, [])
+  tab.store(:local, "diary", each("honey", `{"summer":0}`, `{"summer":7,"plans":[["sunspur"]]}`))
+  tab.reload()
+  play(tab, opening[0])
+  wait(3s)
+  expect tab.is_visible("Week 2")
 }

@@ -1,15 +1,65 @@
-// The meadow, where the game is played.
+// The meadow, where the game is played. Its controls lie over the canvases.
+import icons { Icon }
 import ../paint/scenery { paint_scenery }
+import ../rules/calendar { week_count }
+import ../rules/game { bees_at }
+import ../rules/scout { Reading }
+import ../session
 import ./picture { Picture }
+import ./swatch { FlowerName }
 
 pub view MeadowView() {
+  live season = F64(session.game.weeks_played) / F64(week_count)
+
   <section class="meadow" aria-label="The meadow">
     <Picture
       id="scenery"
       class="layer"
       aria-hidden="true"
-      subject={0.0}
-      on.paint={paint_scenery(value, 0.0)}
+      subject={@season}
+      on.paint={paint_scenery(value, @season)}
     />
+    <div class="patches">
+      for reading in session.readings { <Patch reading={reading}/> }
+    </div>
   </section>
+}
+
+view Patch(reading: Reading) {
+  live flower = reading.flower
+  live bees = bees_at(session.plan, @flower)
+
+  <div class="patch" id={@flower.name} role="group" aria-label={@flower.title}>
+    <button
+      class="plain plot"
+      aria-label="Place a bee on {@flower.title}"
+      class.is-closed={session.idle_bees == 0}
+      on.click={session.place_bee(@flower)}
+    ></button>
+    <div class="sign">
+      <div>
+        <strong><FlowerName flower={@flower}/></strong>
+        <small>{news(reading, session.game.weeks_played)}</small>
+      </div>
+      if @bees > 0 {
+        <button
+          class="plain party"
+          aria-label="Take a bee off {@flower.title}"
+          on.click={session.recall_bee(@flower)}
+        >
+          "{@bees}"
+          <Icon name={icons.circle_minus}/>
+        </button>
+        <span class="sr-only">"{@bees.with_noun("bee", "bees")} placed"</span>
+      }
+    </div>
+  </div>
+}
+
+fn news(reading: Reading, weeks_played: Int) -> Text {
+  (some(estimate), some(last_visit)) =
+    (reading.estimate(), reading.last_visit) else return "Untried"
+  age = weeks_played - last_visit
+  when: Text = if age == 1 { "fresh" } else { "{age} weeks old" }
+  "About {estimate.to_fixed(1)} · {when}"
 }

@@ -1,0 +1,17 @@
+// The title, the date and the purse.
+import ../rules/calendar { month_of, week_count }
+import ../session
+
+pub view Masthead() {
+  <header>
+    <h1>"A Summer of Unknown Flowers"</h1>
+    <p id="date">
+      if session.game.week() is some(week) {
+        <b>"Week {week + 1}"</b> " of {week_count} · {month_of(week)}"
+      } else {
+        <b>"Summer’s end"</b>
+      }
+    </p>
+    <p id="coins"><b>{session.coins.with_commas()}</b> " coins"</p>
+  </header>
+}
