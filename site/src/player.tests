@@ -1,5 +1,6 @@
 // Steps that the page's tests share.
-import test_tabs { BrowserTab, open_blank_tab }
+import test_tabs { BrowserTab, TestColor, css, open_blank_tab }
+import ./rules/flowers { Flower }
 import ./rules/game { Plan }
 import ./rules/meadow { Summer }
 
@@ -35,4 +36,14 @@ pub fn place(tab: BrowserTab, plan: Plan) {
 pub fn play(tab: BrowserTab, plan: Plan) {
   place(tab, plan)
   tab.click("Send the bees")
+}
+
+// The meadow's colors along a line across one patch, a fraction of the way down it.
+pub fn colors_across(tab: BrowserTab, flower: Flower, down: F64) -> List<TestColor> {
+  field = tab.bounding_box(css("#field"))
+  plot = tab.bounding_box(css("#{flower.name} .plot"))
+  List.filled_by(16, i => {
+    x = plot.x - field.x + plot.width * F64(i + 2) / 20.0
+    tab.color_at(css("#field"), x, plot.y - field.y + plot.height * down)
+  })
 }

@@ -5,6 +5,7 @@ import ../rules/calendar { week_count }
 import ../rules/game { bees_at }
 import ../rules/scout { Reading }
 import ../session
+import ./field { Field }
 import ./picture { Picture }
 import ./swatch { FlowerName }
 
@@ -19,6 +20,7 @@ pub view MeadowView() {
       subject={@season}
       on.paint={paint_scenery(value, @season)}
     />
+    <Field class="layer"/>
     <div class="patches">
       for reading in session.readings { <Patch reading={reading}/> }
     </div>
