@@ -12,9 +12,13 @@
   --honey: #f5b62e;
 }
 
-body {
-  color: var(--ink);
-  background: #f8efd8;
+:root, .light {
+  --background: #f8efd8;
+  --foreground: #3b2a17;
+}
+
+h1, h2, h3, p {
+  margin: 0;
 }
 
 main {

@@ -8,6 +8,6 @@ view Page() {
   <main class="light">
     <Masthead/>
     <MeadowView/>
-    if session.game.week() is not none { <Controls/> }
+    if not session.is_over { <Controls/> }
   </main>
 }

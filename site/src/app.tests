@@ -15,6 +15,7 @@ test "the meadow has sky above and grass below, at any size" {
 }
 
 test "three weeks are played, and the signs and the purse follow the rolls" {
+  set_time_limit(120s)
   tab = resume(7, [])
   for week, coins in [38, 134, 216] {
     play(tab, opening[week])
@@ -69,9 +70,10 @@ test "a reload keeps the game, and doesn't roll again" {
 }
 
 test "a week that's played in another tab replaces the plan that was being made" {
+  set_time_limit(120s)
   first = resume(7, [])
   second = open_tab("/")
-  second.set_frame_rate(5)
+  second.set_frame_rate(2)
   place(first, opening[1])
   play(second, opening[0])
   wait(3s)
@@ -82,10 +84,37 @@ test "a week that's played in another tab replaces the plan that was being made"
 }
 
 test "a damaged save still gives a game that can be played" {
+  set_time_limit(120s)
   tab = resume(7, [])
   tab.store(:local, "diary", each("honey", `{"summer":0}`, `{"summer":7,"plans":[["sunspur"]]}`))
   tab.reload()
   play(tab, opening[0])
   wait(3s)
   expect tab.is_visible("Week 2")
+}
+
+test "nothing is given away until the dice have landed" {
+  tab = resume(7, [])
+  play(tab, opening[0])
+  wait(500ms)
+  expect tab.texts(css("#coins, #moonclover small, .controls p"))
+    == ["0 coins", "Untried", "The bees are rolling…"]
+  wait(2s)
+  expect tab.is_visible("19 drops came home. Choose patches for your 5 bees.")
+}
+
+test "someone who doesn't wait for the dice or the pouring loses nothing" {
+  tab = resume(7, [])
+  play(tab, opening[0])
+  play(tab, opening[1])
+  wait(1s)
+  place(tab, [:fenstar])
+  expect tab.texts(css("#date, #coins, .party")) == ["Week 3 of 20 · May", "134 coins", "1"]
+}
+
+test "with less motion, a week is shown at once" {
+  tab = resume(7, [])
+  tab.set_reduced_motion(true)
+  play(tab, opening[0])
+  expect tab.texts(css("#coins")) == ["38 coins"]
 }

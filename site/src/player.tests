@@ -23,7 +23,7 @@ pub fn diary_text(summer: Summer, plans: [Plan]) -> Text {
 // Opens the page with these weeks already played.
 pub fn resume(summer: Summer, plans: [Plan]) -> BrowserTab {
   tab = open_blank_tab()
-  tab.set_frame_rate(5)
+  tab.set_frame_rate(2)
   tab.store(:local, "diary", diary_text(summer, plans))
   tab.visit("/")
   tab

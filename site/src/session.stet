@@ -4,47 +4,92 @@ import storage
 import ./rules/calendar { workers_in }
 import ./rules/flowers { Flower }
 import ./rules/game { Game, Plan }
-import ./rules/honey { earnings }
+import ./rules/honey { Drop, earnings }
 import ./rules/meadow { Summer }
 import ./rules/scout
+
+const rolling_time = 900ms
+const time_a_drop = 45ms
 
 data Diary { summer: Summer, plans: List<Plan> = [] }
 Diary is Json
 
-var first_summer = random_summer()
-live diary = storage.slot("diary", Diary { summer: @first_summer }, on.outside_change: recall_all())
+// A week is settled and saved as soon as the bees are sent. The stages only delay showing it, so
+// they can be cut short at any moment.
+type Stage = planning | rolling(since: Moment) | pouring(drops_to_come: Int)
 
+var first_summer = random_summer()
+var stage = Stage.planning
 pub var plan: Plan = []
 
-pub live game = Game.replay(@diary.value.summer, @diary.value.plans)
+live diary = storage.slot("diary", Diary { summer: @first_summer }, on.outside_change: set_plan([]))
+live settled = Game.replay(@diary.value.summer, @diary.value.plans)
+live played_plans: List<Plan> = @diary.value.plans[..@settled.weeks_played]
+live latest_plan: Plan = @played_plans.last() else []
+
+pub live is_rolling = @stage is :rolling(_)
+pub live game = if @is_rolling { before_latest_week() } else { @settled }
+pub live latest_rolls = @settled.rolls.filter(roll => roll.week == @settled.weeks_played - 1)
 pub live readings = scout.read_patches(@game.rolls, @game.weeks_played)
-pub live coins = earnings(@game.drops)
+pub live is_over = @game.week() is none and @stage is :planning
+
+live drops_to_come = if @stage is :pouring(count) { count } else { 0 }
+pub live poured: List<Drop> = @game.drops[..max(0, @game.drops.size - @drops_to_come)]
+pub live coins = earnings(@poured)
+
 pub live workers = @game.week().map(week => workers_in(week)) else 0
+pub live bees_out = if @is_rolling { @latest_plan } else { @plan }
 pub live idle_bees = @workers - @plan.size
+pub live is_ready = @idle_bees == 0 and not @plan.is_empty()
+
+fn before_latest_week() -> Game {
+  Game.replay(@diary.value.summer, @played_plans[..max(0, @played_plans.size - 1)])
+}
 
 pub fn random_summer() -> Summer { 1 + Random.below(99_999) }
 
-pub fn place_bee(flower: Flower) {
-  if @idle_bees > 0 { @plan.push(flower) }
+pub fn prefers_stillness() -> Bool { Window.matches_media("(prefers-reduced-motion: reduce)") }
+
+// This falls from 1 to 0 while the dice are rolling.
+pub fn tumble() -> F64 {
+  :rolling(since) = @stage else return 0.0
+  (1.0 - F64((Clock.now() - since).ms()) / F64(rolling_time.ms())).clamp(0.0, 1.0)
 }
+
+// Any bees beyond those that the hive has are left out.
+pub fn set_plan(take wanted: Plan) {
+  show_week.stop()
+  @stage = :planning
+  wanted.truncate(@workers)
+  @plan = wanted
+}
+
+pub fn place_bee(flower: Flower) { set_plan(@plan + [flower]) }
 
 pub fn recall_bee(flower: Flower) {
   at = @plan.find_last_where(other => other == flower) else return
   _ = @plan.remove(at)
 }
 
-pub fn recall_all() { @plan = [] }
-
-// If the colony has shrunk, the bee that was placed last is left out.
-pub fn repeat_last_week() {
-  @plan = @diary.value.plans.get(@game.weeks_played - 1) else return
-  @plan.truncate(@workers)
-}
+pub fn repeat_last_week() { set_plan(@latest_plan) }
 
 pub fn send_bees() {
-  week = @game.week() else return
-  if @idle_bees > 0 { return }
+  if not @is_ready { return }
 
-  @diary.set(Diary { summer: @game.meadow.summer, plans: @diary.value.plans[..week] + [@plan] })
-  recall_all()
+  @diary.set(Diary { summer: @diary.value.summer, plans: @played_plans + [@plan] })
+  set_plan([])
+  if not prefers_stillness() { show_week() }
+}
+
+action show_week() {
+  restart if running
+
+  @stage = :rolling(Clock.now())
+  await sleep(rolling_time)
+  for count in reverse 0..@latest_rolls.sum(roll => roll.nectar()) {
+    @stage = :pouring(count)
+    await sleep(time_a_drop)
+  }
+
+  @stage = :planning
 }

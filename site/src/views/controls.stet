@@ -7,18 +7,26 @@ pub view Controls() {
     <button disabled={session.game.weeks_played == 0} on.click={session.repeat_last_week()}>
       "Same again"
     </button>
-    <button disabled={session.plan.is_empty()} on.click={session.recall_all()}>"Clear"</button>
-    <button class="primary" disabled={session.idle_bees > 0} on.click={session.send_bees()}>
+    <button disabled={session.plan.is_empty()} on.click={session.set_plan([])}>"Clear"</button>
+    <button class="primary" disabled={not session.is_ready} on.click={session.send_bees()}>
       "Send the bees"
     </button>
   </div>
 }
 
 fn prompt() -> Text {
+  if session.is_rolling { return "The bees are rolling…" }
+  if session.workers == 0 { return "{harvest()}That was the last flight." }
+
   match session.idle_bees {
     0 => "All {session.workers} bees are placed."
     1 => "Choose a patch for 1 more bee."
-    idle if idle == session.workers => "Choose patches for your {idle} bees."
+    idle if idle == session.workers => "{harvest()}Choose patches for your {idle} bees."
     idle => "Choose patches for {idle} more bees."
   }
+}
+
+fn harvest() -> Text {
+  if session.latest_rolls.is_empty() { return "" }
+  "{session.latest_rolls.sum(roll => roll.nectar()).with_noun("drop", "drops")} came home. "
 }

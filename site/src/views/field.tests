@@ -1,5 +1,5 @@
-import test_tabs { BrowserTab, wait }
-import ../player { colors_across, opening, resume }
+import test_tabs { BrowserTab, css, wait }
+import ../player { colors_across, opening, place, resume }
 import ../rules/samples { plans_from }
 
 with test_tabs
@@ -29,4 +29,35 @@ test "the mist comes back to a patch that's left alone" {
   tab = resume(7, opening + plans_from([:sunspur])[3..8])
   wait(1s)
   expect is_misty(tab, :emberpoppy) and not is_misty(tab, :sunspur)
+}
+
+// Counts the solid and the hollow pips of the die that's `offset` pixels from a patch's middle.
+fn pips_at(tab: BrowserTab, flower: Flower, offset: F64) -> (Int, Int) {
+  field = tab.bounding_box(css("#field"))
+  plot = tab.bounding_box(css("#{flower.name} .plot"))
+  (x, y) = (plot.x - field.x + plot.width / 2.0 + offset, plot.y - field.y + plot.height - 22.0)
+  colors = List.filled_by(
+    9,
+    i => tab.color_at(css("#field"), x + F64(i % 3 * 9 - 9), y + F64(i / 3 * 9 - 9)),
+  )
+  (colors.count(color => color.r < 100), colors.count(color => color.r > 200 and color.g < 235))
+}
+
+test "the dice show last week's rolls, with the pips that crowding took left hollow" {
+  tab = resume(7, opening)
+  wait(1s)
+  expect [-36.0, 0.0, 36.0].map(offset => pips_at(tab, :moonclover, offset))
+    == [(4, 0), (8, 1), (5, 2)]
+  expect pips_at(tab, :blushwort, 0.0) == (5, 0)
+}
+
+test "a bee flies to the patch that she's placed on" {
+  tab = resume(7, [])
+  tab.set_reduced_motion(true)
+  wait(1s)
+  (chosen, other) = (colors_across(tab, :fenstar, 0.3), colors_across(tab, :duskbell, 0.3))
+  place(tab, [:fenstar])
+  wait(1s)
+  expect colors_across(tab, :fenstar, 0.3) != chosen
+  expect colors_across(tab, :duskbell, 0.3) == other
 }
