@@ -43,3 +43,15 @@ h1 {
 h2 {
   font-size: 1.2rem;
 }
+
+h2 small {
+  color: var(--faint-ink);
+  font: 0.8rem var(--font-sans);
+}
+
+.panel {
+  padding: 12px 14px;
+  border: 1px solid var(--edge);
+  border-radius: 16px;
+  background: var(--paper);
+}

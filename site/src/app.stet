@@ -3,11 +3,21 @@ import ./session
 import ./views/controls { Controls }
 import ./views/masthead { Masthead }
 import ./views/meadow { MeadowView }
+import ./views/open_jar { OpenJar }
+import ./views/shelf { Shelf }
 
 view Page() {
   <main class="light">
     <Masthead/>
-    <MeadowView/>
-    if not session.is_over { <Controls/> }
+    if not session.is_over { <Board/> }
+    <Shelf/>
   </main>
+}
+
+view Board() {
+  <div class="board">
+    <MeadowView/>
+    <Controls/>
+    <aside><OpenJar/></aside>
+  </div>
 }

@@ -1,6 +1,4 @@
-fn jar_of(layers: [(Flower, Int)]) -> Jar {
-  Jar { drops: layers.flat_map(((flower, count)) => List.filled(count, Drop { roll: 0, flower })) }
-}
+import ./samples { jar_of }
 
 test "exactly half a jar isn't mostly one flower" {
   expect jar_of([(:sunspur, 15), (:fenstar, 15)]).price() == 60

@@ -1,7 +1,8 @@
-// Plans for the tests to play.
+// Plans and jars for the tests.
 import ./calendar { week_count, workers_in }
 import ./flowers { Flower }
 import ./game { Plan }
+import ./honey { Drop, Jar }
 
 // A whole summer's plans, which take their flowers from `choices` in turn, over and over.
 pub fn plans_from(choices: [Flower]) -> List<Plan> {
@@ -12,4 +13,8 @@ pub fn plans_from(choices: [Flower]) -> List<Plan> {
   }
 
   plans
+}
+
+pub fn jar_of(layers: [(Flower, Int)]) -> Jar {
+  Jar { drops: layers.flat_map(((flower, count)) => List.filled(count, Drop { roll: 0, flower })) }
 }

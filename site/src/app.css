@@ -1,0 +1,23 @@
+.board {
+  display: grid;
+  grid-template: minmax(0, 1fr) auto / minmax(0, 1fr) 350px;
+  gap: 10px 16px;
+  min-height: min(100dvh - 212px, 760px);
+}
+
+aside {
+  display: grid;
+  grid-area: 1 / 2 / 3 / 3;
+  grid-template: auto 1fr / minmax(0, 1fr);
+  gap: 10px;
+}
+
+@media (max-width: 1000px) {
+  .board {
+    grid-template: none / minmax(0, 1fr);
+  }
+
+  aside {
+    grid-area: auto;
+  }
+}

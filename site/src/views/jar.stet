@@ -1,0 +1,41 @@
+// One jar: its picture, its name and what it's made of.
+import ../paint/jars { paint_jar }
+import ../rules/honey { Jar, jar_size }
+import ./picture { Picture }
+import ./swatch { FlowerName }
+
+pub fn name_of(jar: Jar) -> Text {
+  leader = jar.leader() else return "Empty jar"
+  match jar.grade() {
+    :prize => "Prize {leader.title}"
+    :varietal => "Mostly {leader.title}"
+    :blend => "Wildflower honey"
+  }
+}
+
+pub view JarPicture(jar: Jar, is_sealed: Bool = true, ...canvas) {
+  <Picture
+    aria-hidden="true"
+    subject={(jar, is_sealed)}
+    on.paint={paint_jar(value, jar, is_sealed)}
+    ...
+  />
+}
+
+// A cell for each drop that the jar can hold, and the count for each flower.
+pub view Recipe(jar: Jar) {
+  <div class="cells" aria-hidden="true">
+    for flower in jar.flowers() {
+      honey = flower.honey
+      for cell in 0..jar.drops_of(flower) key cell {
+        <span style.background-color="rgb({honey.red} {honey.green} {honey.blue})"></span>
+      }
+    }
+    for cell in jar.drops.size..jar_size key cell { <span class="unfilled"></span> }
+  </div>
+  <ul class="recipe">
+    for flower in jar.flowers() {
+      <li><FlowerName flower={flower}/>" {jar.drops_of(flower)}"</li>
+    }
+  </ul>
+}

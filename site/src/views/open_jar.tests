@@ -1,0 +1,19 @@
+import test_tabs { css }
+import ../player { opening, resume }
+import ../rules/samples { jar_of }
+
+test "a better grade is held out only while there's room for it" {
+  expect prospect(jar_of([])) == "16 drops from one flower pay extra."
+  expect prospect(jar_of([(:sunspur, 15), (:fenstar, 14)])) == "1 more Sunspur for 3 coins a drop."
+  expect prospect(jar_of([(:sunspur, 9), (:fenstar, 8), (:duskbell, 7)]))
+    == "This one pays 2 coins a drop."
+  expect prospect(jar_of([(:sunspur, 6), (:fenstar, 16)])) == "8 more Fenstar for 4 coins a drop."
+  expect prospect(jar_of([(:sunspur, 7), (:fenstar, 16)])) == "This one pays 3 coins a drop."
+  expect prospect(jar_of([(:fenstar, 24)])) == "This one pays 4 coins a drop."
+}
+
+test "the open jar has what overflowed from the first" with test_tabs {
+  tab = resume(7, opening[..2])
+  expect tab.texts(css("#open-jar :is(small, li)")) == ["7 of 30", "Blushwort 6", "Moonclover 1"]
+  expect tab.count(css("#open-jar .cells span")) == 30 and tab.count(css(".unfilled")) == 23
+}

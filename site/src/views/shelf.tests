@@ -1,0 +1,21 @@
+import test_tabs { TestColor, css, wait }
+import ../player { opening, resume }
+
+with test_tabs
+
+test "the shelf has the full jars, each with its name and price" {
+  tab = resume(7, opening)
+  expect tab.texts(css("#shelf button")) == ["120", "90"]
+  expect tab.is_visible("Jar 1: Prize Moonclover, 120 coins")
+  expect tab.is_visible("Jar 2: Mostly Moonclover, 90 coins")
+}
+
+test "the honey on the canvas is exactly the mix of its drops" {
+  tab = resume(7, opening)
+  wait(1s)
+
+  // The second jar has 18 Moonclover, 11 Blushwort and 1 Sunspur. So its green is
+  // (18 × 228 + 11 × 126 + 170) / 30, which is 188.7.
+  expect tab.color_at(css("#shelf button:nth-of-type(2) canvas"), 31.0, 32.0)
+    == TestColor { r: 248, g: 189, b: 145, a: 255 }
+}
