@@ -15,6 +15,11 @@
 :root, .light {
   --background: #f8efd8;
   --foreground: #3b2a17;
+  --card: #fffaee;
+  --popover: #fffaee;
+  --secondary: #eddfb9;
+  --muted: #f6edd4;
+  --border: #e4d3ab;
 }
 
 h1, h2, h3, p {

@@ -1,4 +1,5 @@
 // A Summer of Unknown Flowers, a game of bees and hidden dice.
+import widgets/tooltips
 import ./session
 import ./views/controls { Controls }
 import ./views/masthead { Masthead }
@@ -11,6 +12,7 @@ view Page() {
     <Masthead/>
     if not session.is_over { <Board/> }
     <Shelf/>
+    <tooltips.Tooltips/>
   </main>
 }
 

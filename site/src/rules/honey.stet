@@ -42,6 +42,15 @@ pub fn Jar.is_full(self) -> Bool { @drops.size == jar_size }
 
 pub fn Jar.drops_of(self, flower: Flower) -> Int { @drops.count(drop => drop.flower == flower) }
 
+// How many of the jar's drops each roll brought, in the order in which they were poured.
+pub fn Jar.drops_by_roll(self) -> Map<Int, Int> {
+  claim every roll: Int { (result.get(roll) else 0) == @drops.count(drop => drop.roll == roll) }
+
+  var counts = Map<Int, Int>()
+  for drop in @drops { counts.get_or_insert(drop.roll, 0) += 1 }
+  counts
+}
+
 // The flowers that are in the jar, from the most drops to the fewest.
 pub fn Jar.flowers(self) -> List<Flower> {
   Flower.all.filter(flower => @drops_of(flower) > 0).sorted_by(flower => -@drops_of(flower))
