@@ -5,6 +5,7 @@ import ./views/controls { Controls }
 import ./views/masthead { Masthead }
 import ./views/meadow { MeadowView }
 import ./views/open_jar { OpenJar }
+import ./views/scout_panel { ScoutPanel }
 import ./views/shelf { Shelf }
 
 view Page() {
@@ -20,6 +21,6 @@ view Board() {
   <div class="board">
     <MeadowView/>
     <Controls/>
-    <aside><OpenJar/></aside>
+    <aside><OpenJar/><ScoutPanel/></aside>
   </div>
 }

@@ -38,6 +38,8 @@ pub live poured: List<Drop> = @game.drops[..max(0, @game.drops.size - @drops_to_
 pub live coins = earnings(@poured)
 
 pub live workers = @game.week().map(week => workers_in(week)) else 0
+pub live advice: Plan = @game.week().map(week => scout.advise(@game.rolls, week)) else []
+pub live can_plan = @workers > 0 and not @is_rolling
 pub live bees_out = if @is_rolling { @latest_plan } else { @plan }
 pub live idle_bees = @workers - @plan.size
 pub live is_ready = @idle_bees == 0 and not @plan.is_empty()
@@ -72,6 +74,11 @@ pub fn recall_bee(flower: Flower) {
 }
 
 pub fn repeat_last_week() { set_plan(@latest_plan) }
+
+// While the dice are rolling, the advice on show is still last week's.
+pub fn follow_scout() {
+  if @can_plan { set_plan(@advice) }
+}
 
 pub fn send_bees() {
   if not @is_ready { return }

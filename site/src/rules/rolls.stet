@@ -23,3 +23,10 @@ pub proof fn crowding_costs(first: Roll, later: Roll) {
   claim later.nectar() < first.nectar() or later.nectar() == 0
   claim 0 <= later.nectar() <= later.face
 }
+
+// The average of one week's rolls at a patch, or none if no bee went there.
+pub fn mean_roll(rolls: [Roll], flower: Flower, week: Int) -> F64? {
+  visits = rolls.filter(roll => roll.flower == flower and roll.week == week)
+  if visits.is_empty() { return none }
+  F64(visits.sum(roll => Int(roll.face))) / F64(visits.size)
+}
