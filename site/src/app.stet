@@ -7,12 +7,15 @@ import ./views/meadow { MeadowView }
 import ./views/open_jar { OpenJar }
 import ./views/scout_panel { ScoutPanel }
 import ./views/shelf { Shelf }
+import ./views/takings { Takings }
+import ./views/bloom_chart { BloomChart }
 
 view Page() {
   <main class="light">
     <Masthead/>
-    if not session.is_over { <Board/> }
+    if session.is_over { <Takings game={session.game}/> } else { <Board/> }
     <Shelf/>
+    if session.is_over { <BloomChart game={session.game}/> }
     <tooltips.Tooltips/>
   </main>
 }

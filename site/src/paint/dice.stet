@@ -1,7 +1,7 @@
 // The dice that the bees have rolled at a patch.
 import browser
 import ../rules/rolls { Face, Roll, highest_face }
-import ./pen { Area, Pen, Point, disc, ink, outline, paper, placed, slab }
+import ./pen { Area, Pen, Point, Sheet, disc, ink, outline, paper, placed, slab }
 
 // The pips sit on a grid of three by three, whose places are numbered in reading order.
 const pips: List<List<Int>> = [
@@ -56,5 +56,14 @@ pub fn paint_die(pen: Pen, face: Face, kept: Int) {
       disc(pen, x, y, 2.9, "#ffe3d8")
       outline(pen, "#c8452a", 1.1)
     }
+  }
+}
+
+// All six faces of a die, side by side.
+pub fn paint_faces(sheet: Sheet, die: [Face]) {
+  count = F64(die.size)
+  for i, face in die {
+    at = sheet.area.at((F64(i) + 0.5) / count, 0.47)
+    placed(sheet.pen, at, sheet.area.width / count / pitch, () => paint_die(sheet.pen, face, face))
   }
 }

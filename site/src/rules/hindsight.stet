@@ -26,6 +26,8 @@ pub fn was_visited(game: Game, flower: Flower, week: Week) -> Bool {
 // How one flower's summer went. Each week of its bloom is either caught or missed.
 pub data Bloom { key flower: Flower, peak: Week, caught: List<Week>, missed: List<Week> }
 
+pub fn Bloom.weeks(self) -> Int { @caught.size + @missed.size }
+
 pub fn blooms(game: Game) -> List<Bloom> { Flower.all.map(flower => bloom_of(game, flower)) }
 
 fn bloom_of(game: Game, flower: Flower) -> Bloom {

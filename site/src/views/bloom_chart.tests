@@ -1,0 +1,62 @@
+import test_tabs { BrowserTab, TestColor, css, wait }
+import ../player { resume }
+import ../rules/flowers { Flower }
+import ../rules/samples { plans_from }
+
+with test_tabs
+
+// In summer 7, Blushwort blooms in weeks 3 to 7, Duskbell in 5 to 11, and Sunspur in 9 to 15.
+// This keeper spends four weeks at Blushwort, and the rest at Sunspur.
+fn finished() -> BrowserTab {
+  tab = resume(7, plans_from([:blushwort])[..4] + plans_from([:sunspur])[4..])
+  wait(1s)
+  tab
+}
+
+// Seven pixels in a row, which is enough to cross a line of hatching.
+fn colors_at(tab: BrowserTab, flower: Flower, week: Int, face: F64) -> List<TestColor> {
+  target = css("#bloom-{flower.name} .lane")
+  lane = tab.bounding_box(target)
+  (x, y) =
+    (lane.width * (F64(week) - 0.5) / 20.0, lane.height - 4.0 - (lane.height - 8.0) * face / 9.0)
+  List.filled_by(7, i => tab.color_at(target, x + F64(i - 3), y))
+}
+
+test "the missed weeks are counted for each flower, and in all" {
+  set_time_limit(120s)
+  tab = finished()
+  expect tab.texts(css(".caption small")) == [
+    "Missed 5 of 5 weeks", "Missed 3 of 3 weeks", "Missed 7 of 7 weeks",
+    "Missed 0 of 7 weeks", "Missed 3 of 5 weeks", "Missed 7 of 7 weeks",
+  ]
+  expect tab.is_visible(
+    "Your bees missed 25 of the 34 weeks of bloom. Duskbell was the one that got away."
+  )
+}
+
+test "the chart is as high as the die's average, solid where visited and hatched where missed" {
+  set_time_limit(120s)
+  tab = finished()
+  expect colors_at(tab, :blushwort, 4, 2.0)
+    .all(color => color == TestColor { r: 244, g: 126, b: 150, a: 255 })
+
+  // Blushwort averages 6 in week 5, and 3.2 in week 8.
+  missed = colors_at(tab, :blushwort, 5, 5.5)
+  expect missed.any(color => color.a > 150) and missed.any(color => color.a < 50)
+  expect colors_at(tab, :blushwort, 5, 6.5).all(color => color.a == 0)
+  expect colors_at(tab, :blushwort, 8, 2.0).all(color => 0 < color.a < 50)
+
+  // The first bee of week 3 rolled a 5.
+  expect colors_at(tab, :blushwort, 3, 5.0)[3] == TestColor { r: 59, g: 42, b: 23, a: 255 }
+}
+
+test "the slider and the pointer choose the week whose dice are shown" {
+  set_time_limit(120s)
+  tab = finished()
+  tab.type("Week", "9")
+  expect tab.is_visible("The dice in week 10")
+  expect tab.name_of(css("#bloom-sunspur .faces")) == "Faces 2, 3, 7, 7, 8, 8"
+  tab.point_at(css("#bloom-moonclover .lane"), 2.0, 30.0)
+  expect tab.is_visible("The dice in week 1")
+  expect tab.name_of(css("#bloom-moonclover .faces")) == "Faces 4, 5, 6, 7, 8, 9"
+}

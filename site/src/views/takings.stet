@@ -1,0 +1,42 @@
+// What the summer earned, beside what two other keepers would have earned from the same dice.
+import ../rules/game { Game }
+import ../rules/hindsight { almanacs_earnings, scouts_earnings }
+import ../rules/honey { earnings, fill_jars }
+
+pub view Takings(game: Game) {
+  live coins = earnings(game.drops)
+  live scouts = scouts_earnings(game.meadow.summer)
+  live almanacs = almanacs_earnings(game.meadow.summer)
+  live most = max(@coins, max(@scouts, @almanacs))
+
+  <section id="takings">
+    <div>
+      <h2 tabindex="-1" autofocus>
+        "{fill_jars(game.drops).size.with_noun("jar", "jars")} from summer no. {game.meadow.summer}"
+      </h2>
+      <p>
+        "{verdict(@coins, @scouts, @almanacs)} Pick up any jar to see where its drops came from."
+      </p>
+    </div>
+    <dl>
+      <Bar label="You" coins={@coins} most={@most}/>
+      <Bar label="The scout on her own" coins={@scouts} most={@most}/>
+      <Bar label="A keeper who knew the dice" coins={@almanacs} most={@most}/>
+    </dl>
+  </section>
+}
+
+view Bar(label: Str, coins: Int, most: Int) {
+  <dt>{label}</dt>
+  <dd>
+    <span class="bar" style.width="{70 * coins / max(most, 1)}%"></span>
+    {coins.with_commas()}
+  </dd>
+}
+
+fn verdict(coins: Int, scouts: Int, almanacs: Int) -> Text {
+  gap = (coins - scouts).abs().with_noun("coin", "coins")
+  if coins > max(scouts, almanacs) { return "You beat even the keeper who knew the dice!" }
+  if coins > scouts { return "You beat the scout by {gap}." }
+  if coins == scouts { "You and the scout came out even." } else { "The scout beat you by {gap}." }
+}
