@@ -28,9 +28,9 @@ pub fn paint_blossom(pen: Pen, flower: Flower) {
     }
     :blushwort => spike(pen)
     :fenstar => {
-      star(pen, 14.0, "#14857c")
-      star(pen, 11.0, "#74e0d2")
-      disc(pen, 0.0, 0.0, 2.6, "#fffbe0")
+      star(pen, 14.0, "#1f7a5c")
+      star(pen, 11.0, "#b4f2b4")
+      disc(pen, 0.0, 0.0, 3.0, "#6f9a1c")
     }
   }
 }

@@ -23,7 +23,15 @@ fn height_of(area: Area, face: F64) -> F64 {
 
 fn paint_frame(sheet: Sheet, marked_week: Int) {
   Sheet { pen, area } = sheet
-  slab(pen, week_start(area, marked_week), 0.0, week_width(area), area.height, 0.0, marked_week_color)
+  slab(
+    pen,
+    week_start(area, marked_week),
+    0.0,
+    week_width(area),
+    area.height,
+    0.0,
+    marked_week_color,
+  )
   line(pen, 0.0, height_of(area, 0.0), area.width, height_of(area, 0.0), rule_color)
 }
 
@@ -37,7 +45,15 @@ pub fn paint_notes(sheet: Sheet, rolls: [Roll], flower: Flower, weeks_played: In
 
     // A bar reaches just below the line, so that a roll of 0 can be told from no visit.
     length = height_of(area, 0.0) + 2.0 - top
-    slab(pen, week_start(area, week) + 1.5, top, week_width(area) - 3.0, length, 2.0, css(flower.honey))
+    slab(
+      pen,
+      week_start(area, week) + 1.5,
+      top,
+      week_width(area) - 3.0,
+      length,
+      2.0,
+      css(flower.honey),
+    )
     outline(pen, faint_ink, 0.8)
   }
 
@@ -59,6 +75,7 @@ pub fn paint_bloom(sheet: Sheet, game: Game, bloom: Bloom, marked_week: Week) {
     slab(pen, left, 0.0, right - left, area.height, 0.0, css(bloom.flower.honey, opacity))
     if bloom.missed.has(week) { hatch(sheet, left, right) }
   }
+
   pen.restore()
 
   trace_curve(sheet, game.meadow, bloom.flower)
@@ -74,7 +91,10 @@ fn trace_curve(sheet: Sheet, meadow: Meadow, flower: Flower) {
   pen.begin_path()
   pen.move_to(-margin, floor)
   pen.line_to(-margin, heights[0])
-  for week, height in heights { pen.line_to(week_start(area, week) + week_width(area) / 2.0, height) }
+  for week, height in heights {
+    pen.line_to(week_start(area, week) + week_width(area) / 2.0, height)
+  }
+
   pen.line_to(right, heights[week_count - 1])
   pen.line_to(right, floor)
 }

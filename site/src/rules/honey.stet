@@ -44,7 +44,9 @@ pub fn Jar.drops_of(self, flower: Flower) -> Int { @drops.count(drop => drop.flo
 
 // How many of the jar's drops each roll brought, in the order in which they were poured.
 pub fn Jar.drops_by_roll(self) -> Map<Int, Int> {
-  claim every roll: Int { (result.get(roll) else 0) == @drops.count(drop => drop.roll == roll) }
+  claim every roll: Int {
+    (result.get(roll) else 0) == @drops.count(drop => drop.roll == roll)
+  }
 
   var counts = Map<Int, Int>()
   for drop in @drops { counts.get_or_insert(drop.roll, 0) += 1 }

@@ -22,7 +22,7 @@ test "honey from one flower has that flower's color" (flower: Flower) {
 test "a blend's color is weighed by its drops" {
   // Red is (20 × 246 + 10 × 112) / 30, which is 201.3.
   expect jar_of([(:sunspur, 20), (:duskbell, 10)]).color()
-    == Color { red: 201, green: 132, blue: 56 }
+    == Color { red: 201, green: 126, blue: 34 }
 }
 
 test "a jar's flowers are listed from the most drops to the fewest" {

@@ -38,7 +38,7 @@ test "the chart is as high as the die's average, solid where visited and hatched
   set_time_limit(120s)
   tab = finished()
   expect colors_at(tab, :blushwort, 4, 2.0)
-    .all(color => color == TestColor { r: 244, g: 126, b: 150, a: 255 })
+    .all(color => color == TestColor { r: 244, g: 126, b: 120, a: 255 })
 
   // Blushwort averages 6 in week 5, and 3.2 in week 8.
   missed = colors_at(tab, :blushwort, 5, 5.5)

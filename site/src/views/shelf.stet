@@ -13,12 +13,18 @@ pub view Shelf() {
   <section id="shelf" aria-label="The shelf" class.is-grand={session.is_over}>
     if @jars.is_empty() { <p>"Your honey will stand here, a jar at a time."</p> }
     for i, jar in @jars key i {
-      <button class="plain" aria-label="Jar {i + 1}: {name_of(jar)}, {jar.price()} coins" data-tip={name_of(jar)} on.click={@taken_down = jar}>
+      <button
+        class="plain"
+        aria-label="Jar {i + 1}: {name_of(jar)}, {jar.price()} coins"
+        data-tip={name_of(jar)}
+        on.click={@taken_down = jar}
+      >
         <JarPicture class="glass" jar={jar}/>
         <span>"{jar.price()}"</span>
       </button>
     }
   </section>
+
   // The jar may have gone, if a new summer was begun in another tab.
   if @taken_down is some(jar) and @jars.has(jar) {
     <JarStory jar={jar} rolls={session.game.rolls} on.close={@taken_down = none}/>

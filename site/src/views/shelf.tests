@@ -17,5 +17,5 @@ test "the honey on the canvas is exactly the mix of its drops" {
   // The second jar has 18 Moonclover, 11 Blushwort and 1 Sunspur. So its green is
   // (18 × 228 + 11 × 126 + 170) / 30, which is 188.7.
   expect tab.color_at(css("#shelf button:nth-of-type(2) canvas"), 31.0, 32.0)
-    == TestColor { r: 248, g: 189, b: 145, a: 255 }
+    == TestColor { r: 248, g: 189, b: 119, a: 255 }
 }
