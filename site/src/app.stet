@@ -1,4 +1,6 @@
 // A Summer of Unknown Flowers, a game of bees and hidden dice.
+import ./views/new_summer { NewSummerDialog }
+import widgets/toasts
 import widgets/tooltips
 import ./session
 import ./views/controls { Controls }
@@ -16,6 +18,8 @@ view Page() {
     if session.is_over { <Takings game={session.game}/> } else { <Board/> }
     <Shelf/>
     if session.is_over { <BloomChart game={session.game}/> }
+    <NewSummerDialog/>
+    <toasts.ToastList/>
     <tooltips.Tooltips/>
   </main>
 }

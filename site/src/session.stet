@@ -50,6 +50,11 @@ fn before_latest_week() -> Game {
 
 pub fn random_summer() -> Summer { 1 + Random.below(99_999) }
 
+pub fn begin(summer: Summer) {
+  @diary.set(Diary { summer })
+  set_plan([])
+}
+
 pub fn prefers_stillness() -> Bool { Window.matches_media("(prefers-reduced-motion: reduce)") }
 
 // This falls from 1 to 0 while the dice are rolling.

@@ -10,6 +10,11 @@ h1 {
   flex: auto;
 }
 
+nav {
+  display: flex;
+  gap: 6px;
+}
+
 p {
   color: var(--faint-ink);
 }

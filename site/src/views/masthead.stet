@@ -1,6 +1,7 @@
 // The title, the date and the purse.
 import ../rules/calendar { month_of, week_count }
 import ../session
+import ./new_summer
 
 pub view Masthead() {
   <header>
@@ -13,5 +14,8 @@ pub view Masthead() {
       }
     </p>
     <p id="coins"><b>{session.coins.with_commas()}</b> " coins"</p>
+    <nav aria-label="Game">
+      <button class="small" on.click={new_summer.propose()}>"New summer"</button>
+    </nav>
   </header>
 }

@@ -13,6 +13,10 @@ h2 {
   font-size: clamp(1.6rem, 3vw, 2.4rem);
 }
 
+.row {
+  margin-top: 10px;
+}
+
 dl {
   display: grid;
   grid-template-columns: auto minmax(0, 1fr);

@@ -2,6 +2,7 @@
 import ../rules/game { Game }
 import ../rules/hindsight { almanacs_earnings, scouts_earnings }
 import ../rules/honey { earnings, fill_jars }
+import ./new_summer
 
 pub view Takings(game: Game) {
   live coins = earnings(game.drops)
@@ -17,6 +18,10 @@ pub view Takings(game: Game) {
       <p>
         "{verdict(@coins, @scouts, @almanacs)} Pick up any jar to see where its drops came from."
       </p>
+      <div class="row">
+        <button class="primary" on.click={new_summer.propose()}>"Play another summer"</button>
+        <button on.click={new_summer.copy_link()}>"Challenge a friend"</button>
+      </div>
     </div>
     <dl>
       <Bar label="You" coins={@coins} most={@most}/>

@@ -1,0 +1,69 @@
+// Beginning another summer, by choice or from a friend's link.
+import browser
+import router
+import widgets/dialog
+import widgets/toasts
+import ../rules/meadow { Summer }
+import ../session
+
+var proposed: Summer? = none
+
+pub fn propose() { @proposed = session.random_summer() }
+
+// A link never replaces a game without asking, unless nothing has been played in it.
+task follow_link {
+  number = router.query("summer") else return
+  router.replace("/")
+  summer = Summer.of(number.to_int() else 0) else {
+    toasts.show("That link doesn’t name a summer.")
+    return
+  }
+
+  if session.game.weeks_played == 0 {
+    session.begin(summer)
+  } else if summer != session.game.meadow.summer {
+    @proposed = summer
+  }
+}
+
+pub action copy_link() {
+  skip if running
+
+  summer = session.game.meadow.summer
+  if await Clipboard.write("{window.location.origin}/?summer={summer}") {
+    toasts.show("The link is copied. Whoever opens it will meet the same dice.")
+  } else {
+    toasts.show("The link couldn’t be copied. Tell your friend to begin summer no. {summer}.")
+  }
+}
+
+pub view NewSummerDialog() {
+  if @proposed is some(summer) { <Chooser suggestion={summer}/> }
+}
+
+view Chooser(suggestion: Summer) {
+  var choice: Summer? = suggestion
+
+  fn begin() {
+    session.begin(@choice else return)
+    @proposed = none
+  }
+
+  <dialog.Dialog aria-label="A new summer" on.close={@proposed = none}>
+    <h2>"A new summer"</h2>
+    <form on.submit={begin()}>
+      <label>
+        "Summer number"
+        <input inputmode="numeric" value={edit @choice}/>
+        <small>"From 1 to 99999. The same number always has the same blooms."</small>
+      </label>
+      if session.game.weeks_played > 0 {
+        <p>"This clears the shelf from summer no. {session.game.meadow.summer}."</p>
+      }
+      <footer>
+        <button type="button" on.click={@proposed = none}>"Cancel"</button>
+        <button class="primary" disabled={@choice is none}>"Begin"</button>
+      </footer>
+    </form>
+  </dialog.Dialog>
+}

@@ -1,0 +1,55 @@
+import test_tabs { css, open_blank_tab }
+import ../player { diary_text, opening, place, play, resume }
+import ../rules/samples { plans_from }
+
+with test_tabs
+
+test "a new summer can be canceled, and needs a proper number" {
+  set_time_limit(120s)
+  tab = resume(7, opening)
+  place(tab, [:sunspur])
+  tab.click("New summer")
+  for mistake in ["", "0", "100000", "bees"] {
+    tab.type(css("dialog input"), mistake)
+    expect tab.is_disabled("Begin")
+  }
+
+  tab.click("Cancel")
+  expect tab.texts(css("#coins, .party")) == ["216 coins", "1"]
+}
+
+test "a new summer starts clean, even if the dice are still rolling" {
+  set_time_limit(120s)
+  tab = resume(7, opening[..2])
+  play(tab, opening[2])
+  tab.click("New summer")
+  tab.type(css("dialog input"), "12")
+  tab.click("Begin")
+  expect tab.texts(css("#date, #coins, .controls p, #shelf button"))
+    == ["Week 1 of 20 · May", "0 coins", "Choose patches for your 5 bees."]
+  expect tab.stored(:local, "diary") == diary_text(12, [])
+}
+
+test "a friend who opens the link gets the same summer, unplayed" {
+  set_time_limit(120s)
+  tab = resume(7, plans_from([:sunspur]))
+  tab.click("Challenge a friend")
+  expect tab.copied() is some(link) and link.starts_with("http") and link.ends_with("/?summer=7")
+
+  friend = open_blank_tab(browser: "friend")
+  friend.visit("/?summer=7")
+  expect friend.stored(:local, "diary") == diary_text(7, [])
+  expect friend.address() == "/"
+}
+
+test "a link doesn't wipe out a game that's under way" {
+  set_time_limit(120s)
+  tab = resume(7, opening)
+  for (link, dialogs) in [("/?summer=7", 0), ("/?summer=soon", 0), ("/?summer=9", 1)] {
+    tab.visit(link)
+    expect tab.count(css("dialog")) == dialogs
+    expect tab.stored(:local, "diary") == diary_text(7, opening)
+  }
+
+  expect tab.value(css("dialog input")) == "9"
+}
