@@ -2,6 +2,8 @@
 import ./views/new_summer { NewSummerDialog }
 import widgets/toasts
 import widgets/tooltips
+import widgets/shortcuts
+import ./keys
 import ./session
 import ./views/controls { Controls }
 import ./views/masthead { Masthead }
@@ -13,7 +15,9 @@ import ./views/takings { Takings }
 import ./views/bloom_chart { BloomChart }
 
 view Page() {
-  <main class="light">
+  var listener = shortcuts.Listener()
+
+  <main class="light" on.keydown={if @listener.press(event, keys.commands) is some(move) { keys.make(move) }}>
     <Masthead/>
     if session.is_over { <Takings game={session.game}/> } else { <Board/> }
     <Shelf/>

@@ -1,9 +1,12 @@
 // The title, the date and the purse.
 import ../rules/calendar { month_of, week_count }
 import ../session
+import ./help { Help }
 import ./new_summer
 
 pub view Masthead() {
+  var shows_help = false
+
   <header>
     <h1>"A Summer of Unknown Flowers"</h1>
     <p id="date">
@@ -15,7 +18,9 @@ pub view Masthead() {
     </p>
     <p id="coins"><b>{session.coins.with_commas()}</b> " coins"</p>
     <nav aria-label="Game">
+      <button class="small" on.click={@shows_help = true}>"How to play"</button>
       <button class="small" on.click={new_summer.propose()}>"New summer"</button>
     </nav>
   </header>
+  if @shows_help { <Help on.close={@shows_help = false}/> }
 }

@@ -5,6 +5,7 @@ import ../rules/game { bees_at }
 import ../rules/rolls { Roll, mean_roll }
 import ../rules/scout { Reading, favorite }
 import ../session
+import ./help { Primer }
 import ./picture { Picture }
 import ./swatch { FlowerName }
 
@@ -17,16 +18,20 @@ pub view ScoutPanel() {
       </button>
     </header>
     <p class="speech">{speech(session.readings, session.advice)}</p>
-    <div class="notes">
-      for flower in Flower.all {
-        <FlowerName flower={flower}/>
-        <Notes flower={flower} rolls={session.game.rolls} weeks_played={session.game.weeks_played}/>
-      }
-    </div>
-    <small>
-      "Each week’s average roll. She trusts a roll half as much with every week that passes."
-    </small>
+    if session.game.weeks_played == 0 { <Primer/> } else { <Notebook/> }
   </section>
+}
+
+view Notebook() {
+  <div class="notes">
+    for flower in Flower.all {
+      <FlowerName flower={flower}/>
+      <Notes flower={flower} rolls={session.game.rolls} weeks_played={session.game.weeks_played}/>
+    }
+  </div>
+  <small>
+    "Each week’s average roll. She trusts a roll half as much with every week that passes."
+  </small>
 }
 
 view Notes(flower: Flower, rolls: List<Roll>, weeks_played: Int) {
