@@ -1,8 +1,8 @@
 // A Summer of Unknown Flowers, a game of bees and hidden dice.
-import ./views/new_summer { NewSummerDialog }
+import widgets/shortcuts
 import widgets/toasts
 import widgets/tooltips
-import widgets/shortcuts
+import ./views/new_summer { NewSummerDialog }
 import ./keys
 import ./session
 import ./views/controls { Controls }
@@ -17,7 +17,10 @@ import ./views/bloom_chart { BloomChart }
 view Page() {
   var listener = shortcuts.Listener()
 
-  <main class="light" on.keydown={if @listener.press(event, keys.commands) is some(move) { keys.make(move) }}>
+  <main
+    class="light"
+    on.keydown={if @listener.press(event, keys.commands) is some(move) { keys.make(move) }}
+  >
     <Masthead/>
     if session.is_over { <Takings game={session.game}/> } else { <Board/> }
     <Shelf/>

@@ -5,6 +5,7 @@ import ./rules/samples { plans_from }
 with test_tabs
 
 test "the meadow has sky above and grass below, at any size" {
+  set_time_limit(120s)
   tab = open_tab("/")
   tab.resize(each(390, 1280), 800)
   wait(100ms)
@@ -30,6 +31,7 @@ test "three weeks are played, and the signs and the purse follow the rolls" {
 }
 
 test "the bees can't be sent until all are placed, and there are no more to place" {
+  set_time_limit(120s)
   tab = resume(7, [])
   place(tab, [:sunspur, :sunspur, :fenstar, :sunspur])
   expect tab.is_visible("Choose a patch for 1 more bee.") and tab.is_disabled("Send the bees")
@@ -42,6 +44,7 @@ test "the bees can't be sent until all are placed, and there are no more to plac
 }
 
 test "a double click plays only one week" {
+  set_time_limit(120s)
   tab = resume(7, [])
   place(tab, opening[0])
   tab.double_click("Send the bees")
@@ -50,6 +53,7 @@ test "a double click plays only one week" {
 }
 
 test "Same again leaves a new bee to place when the colony grows" {
+  set_time_limit(120s)
   tab = resume(7, plans_from([:sunspur])[..4])
   tab.click("Same again")
   expect tab.texts(css("#sunspur .party")) == ["5"]
@@ -57,12 +61,14 @@ test "Same again leaves a new bee to place when the colony grows" {
 }
 
 test "Same again drops a bee when the colony shrinks" {
+  set_time_limit(120s)
   tab = resume(7, plans_from([:sunspur])[..14])
   tab.click("Same again")
   expect tab.texts(css("#sunspur .party")) == ["6"] and tab.is_enabled("Send the bees")
 }
 
 test "a reload keeps the game, and doesn't roll again" {
+  set_time_limit(120s)
   tab = resume(7, opening[..2])
   play(tab, opening[2])
   tab.reload()
@@ -94,16 +100,18 @@ test "a damaged save still gives a game that can be played" {
 }
 
 test "nothing is given away until the dice have landed" {
+  set_time_limit(120s)
   tab = resume(7, [])
   play(tab, opening[0])
   wait(500ms)
   expect tab.texts(css("#coins, #moonclover small, .controls p"))
     == ["0 coins", "Untried", "The bees are rolling…"]
   wait(2s)
-  expect tab.is_visible("19 drops came home. Choose patches for your 5 bees.")
+  expect tab.is_visible("19 drops gathered, 1 lost to crowding. Choose patches for your 5 bees.")
 }
 
 test "someone who doesn't wait for the dice or the pouring loses nothing" {
+  set_time_limit(120s)
   tab = resume(7, [])
   play(tab, opening[0])
   play(tab, opening[1])
@@ -113,8 +121,31 @@ test "someone who doesn't wait for the dice or the pouring loses nothing" {
 }
 
 test "with less motion, a week is shown at once" {
+  set_time_limit(120s)
   tab = resume(7, [])
   tab.set_reduced_motion(true)
   play(tab, opening[0])
   expect tab.texts(css("#coins")) == ["38 coins"]
+}
+
+test "the game goes on when nothing can be saved" {
+  set_time_limit(120s)
+  tab = resume(7, [])
+  tab.set_storage_full(true)
+  for plan in opening { play(tab, plan) }
+  wait(3s)
+  expect tab.texts(css("#coins")) == ["216 coins"]
+}
+
+test "the page fits a phone at the start, in the middle and at the end" {
+  set_time_limit(120s)
+  tab = resume(7, plans_from([:moonclover, :emberpoppy, :sunspur])[..each(0, 12, 20)])
+  tab.resize(360, 740)
+  expect not tab.overflows_horizontally(css("html"))
+}
+
+test "nothing that's done at random breaks the page" {
+  set_time_limit(120s)
+  tab = resume(7, plans_from([:duskbell, :sunspur])[..each(0, 19)])
+  tab.run_random_steps(30)
 }

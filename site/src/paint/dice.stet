@@ -1,7 +1,9 @@
-// The dice that the bees have rolled at a patch.
+// Dice: those that the bees have rolled, and those that are still secret.
 import browser
 import ../rules/rolls { Face, Roll, highest_face }
-import ./pen { Area, Pen, Point, Sheet, disc, ink, outline, paper, placed, slab }
+import ../rules/flowers { Flower }
+import ./blossoms { paint_blossom }
+import ./pen { Area, Pen, Point, Sheet, css, disc, ink, line, outline, paper, placed, slab }
 
 // The pips sit on a grid of three by three, whose places are numbered in reading order.
 const pips: List<List<Int>> = [
@@ -66,4 +68,32 @@ pub fn paint_faces(sheet: Sheet, die: [Face]) {
     at = sheet.area.at((F64(i) + 0.5) / count, 0.47)
     placed(sheet.pen, at, sheet.area.width / count / pitch, () => paint_die(sheet.pen, face, face))
   }
+}
+
+// A cube seen from one corner, with its flower on top and a question on each side.
+pub fn paint_secret_die(pen: Pen, flower: Flower, tilt: F64) {
+  pen.rotate(tilt)
+  pen.font = "bold 24px Georgia, serif"
+  pen.text_align = :center
+  for (side, color) in [(-1.0, "#fffaee"), (1.0, "#ecdcb4")] {
+    placed(pen, Point { x: side * 14.7, y: 8.5 }, 1.0, () => {
+      pen.transform(0.866, -side * 0.5, 0, 1, 0, 0)
+      paint_side(pen, color)
+      pen.fill_style = ink
+      pen.fill_text("?", 0, 8.5)
+    })
+  }
+
+  placed(pen, Point { x: 0.0, y: -17.0 }, 1.0, () => {
+    pen.transform(0.866, 0.5, -0.866, 0.5, 0, 0)
+    paint_side(pen, css(flower.honey))
+  })
+
+  line(pen, 0.0, -17.0, 0.0, -38.0, "#35662f", width: 2.2)
+  placed(pen, Point { x: 0.0, y: -43.0 }, 1.1, () => paint_blossom(pen, flower))
+}
+
+fn paint_side(pen: Pen, color: Str) {
+  slab(pen, -17.0, -17.0, 34.0, 34.0, 3.0, color)
+  outline(pen, "#8f7850", 1.2)
 }

@@ -5,22 +5,28 @@ import ../rules/flowers { Flower, rgb }
 import ../rules/rolls { highest_face }
 import ../rules/scout { Reading }
 import ./blossoms { paint_blossom }
+import ./dice { paint_secret_die }
 import ./pen { Area, Pen, Point, between, glow, outline, oval, placed }
 
 const plant_count = 27
 const golden_angle = 2.39996
 const mist_color = rgb(250, 251, 244)
 
-// Both of these run from 0 to 1.
-pub data Look { bloom: F64, mist: F64 }
+// These run from 0 to 1. `mystery` is the size of the die that hangs over an untried patch.
+pub data Look { bloom: F64, mist: F64, mystery: F64 }
 
 pub fn look_of(reading: Reading) -> Look {
-  Look { bloom: (reading.estimate() else 0.0) / F64(highest_face), mist: 1.0 - reading.certainty() }
+  Look {
+    bloom: (reading.estimate() else 0.0) / F64(highest_face),
+    mist: 1.0 - reading.certainty(),
+    mystery: if reading.last_visit is none { 1.0 } else { 0.0 },
+  }
 }
 
 pub fn Look.approach(edit self, goal: Look, fraction: F64) {
   @bloom = between(@bloom, goal.bloom, fraction)
   @mist = between(@mist, goal.mist, fraction)
+  @mystery = between(@mystery, goal.mystery, fraction)
 }
 
 // Plants open in order of rank, from the middle of the bed outward.
@@ -62,7 +68,18 @@ pub fn paint_patch(pen: Pen, plot: Area, flower: Flower, look: Look, seconds: F6
     )
   }
 
-  paint_mist(pen, plot, look.mist, seconds + 9.0 * F64(Int(flower)))
+  // Each patch keeps its own time, so that they don't all move in step.
+  own_time = seconds + 9.0 * F64(Int(flower))
+  paint_mist(pen, plot, look.mist, own_time)
+  if look.mystery > 0.02 {
+    at = plot.at(0.5, 0.52 + 0.02 * own_time.sin())
+    placed(
+      pen,
+      at,
+      scale * look.mystery,
+      () => paint_secret_die(pen, flower, 0.1 * (own_time * 0.7).cos()),
+    )
+  }
 }
 
 fn paint_plant(pen: Pen, flower: Flower, head: Point, openness: F64) {
@@ -88,12 +105,4 @@ fn paint_mist(pen: Pen, plot: Area, mist: F64, seconds: F64) {
     at = plot.at(across + 0.03 * phase.sin(), 0.55 + 0.07 * phase.cos())
     glow(pen, at, plot.width * 0.3, plot.height * 0.44, mist_color, 0.62 * thickness)
   }
-
-  if thickness < 0.8 { return }
-  middle = plot.at(0.5, 0.55)
-  pen.font = "italic bold {plot.height * 0.34}px Georgia, serif"
-  pen.text_align = :center
-  pen.text_baseline = :middle
-  pen.fill_style = "rgb(84 108 74 / {((thickness - 0.8) * 3.5).to_fixed(3)})"
-  pen.fill_text("?", middle.x, middle.y + 3.0 * seconds.sin())
 }

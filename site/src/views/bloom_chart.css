@@ -1,7 +1,3 @@
-section {
-  padding: 16px clamp(12px, 2vw, 24px);
-}
-
 h2 {
   font-size: 1.5rem;
 }
@@ -66,7 +62,10 @@ i {
 }
 
 .lane {
-  height: 68px;
+  height: 64px;
+  margin-bottom: 5px;
+  border-radius: 4px;
+  background: #faf1d9;
   touch-action: pan-y;
 }
 

@@ -28,5 +28,8 @@ fn prompt() -> Text {
 
 fn harvest() -> Text {
   if session.latest_rolls.is_empty() { return "" }
-  "{session.latest_rolls.sum(roll => roll.nectar()).with_noun("drop", "drops")} came home. "
+  kept = session.latest_rolls.sum(roll => roll.nectar())
+  lost = session.latest_rolls.sum(roll => roll.face - roll.nectar())
+  crowding: Text = if lost > 0 { ", {lost} lost to crowding" } else { "" }
+  "{kept.with_noun("drop", "drops")} gathered{crowding}. "
 }

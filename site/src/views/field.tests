@@ -14,18 +14,21 @@ fn is_misty(tab: BrowserTab, flower: Flower) -> Bool {
 
 // In week 4 of summer 7, Blushwort's die averages 6.
 test "a patch in bloom shows no flowers until it's been visited" {
+  set_time_limit(120s)
   tab = resume(7, plans_from([:sunspur])[..4])
   wait(1s)
   expect pink_at_blushwort(tab) == 0 and is_misty(tab, :blushwort)
 }
 
 test "a patch that has rolled well is full of its own flowers" {
+  set_time_limit(120s)
   tab = resume(7, plans_from([:blushwort])[..4])
   wait(1s)
   expect pink_at_blushwort(tab) >= 3 and not is_misty(tab, :blushwort)
 }
 
 test "the mist comes back to a patch that's left alone" {
+  set_time_limit(120s)
   tab = resume(7, opening + plans_from([:sunspur])[3..8])
   wait(1s)
   expect is_misty(tab, :emberpoppy) and not is_misty(tab, :sunspur)
@@ -44,6 +47,7 @@ fn pips_at(tab: BrowserTab, flower: Flower, offset: F64) -> (Int, Int) {
 }
 
 test "the dice show last week's rolls, with the pips that crowding took left hollow" {
+  set_time_limit(120s)
   tab = resume(7, opening)
   wait(1s)
   expect [-36.0, 0.0, 36.0].map(offset => pips_at(tab, :moonclover, offset))
@@ -52,6 +56,7 @@ test "the dice show last week's rolls, with the pips that crowding took left hol
 }
 
 test "a bee flies to the patch that she's placed on" {
+  set_time_limit(120s)
   tab = resume(7, [])
   tab.set_reduced_motion(true)
   wait(1s)

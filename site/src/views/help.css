@@ -20,6 +20,10 @@ h2 {
   outline: none;
 }
 
+p {
+  margin: 10px 0;
+}
+
 .keys {
   display: block;
   columns: 2;

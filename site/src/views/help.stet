@@ -16,10 +16,12 @@ pub view Primer() {
 pub view Help(on.close) {
   <dialog.Dialog class="help" aria-label="How to play" on.close={on.close()}>
     <h2 tabindex="-1" autofocus>"How to play"</h2>
-    <p>"Earn all you can in twenty weeks. Each week, click a patch once for each bee that’s to go there, and send them."</p>
+    <p>
+      "Earn all you can in twenty weeks. Each week, click a patch once for each bee that’s to go there, and send them."
+    </p>
     <p>
       <b>"The dice. "</b>
-      "Each patch has a secret die, whose six faces run from 0 to 9. They rise as its flower blooms, "
+      "Each patch has a secret die, with up to 9 pips on each face. They rise as its flower blooms, "
       "and then fade. Every flower has its season, and some have a second, weaker one. "
       "It’s all fixed before you begin."
     </p>
@@ -30,7 +32,7 @@ pub view Help(on.close) {
     </p>
     <p>
       <b>"Jars. "</b>
-      "A jar holds {jar_size} drops, and each sells for {Grade.blend.coins_a_drop} coins. "
+      "A jar holds {jar_size} drops, and each drop sells for {Grade.blend.coins_a_drop} coins. "
       "That rises to {terms(:varietal)} from one flower, and to {terms(:prize)}. "
       "The flower that leads the open jar is poured first, and then the larger parties of bees."
     </p>
@@ -44,4 +46,4 @@ pub view Help(on.close) {
   </dialog.Dialog>
 }
 
-fn terms(grade: Grade) -> Text { "{grade.coins_a_drop} if it has {grade.least_drops} drops" }
+fn terms(grade: Grade) -> Text { "{grade.coins_a_drop} if at least {grade.least_drops} are" }

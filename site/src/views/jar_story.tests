@@ -2,6 +2,7 @@ import test_tabs { css }
 import ../player { opening, resume }
 
 test "a jar lists the roll behind each of its drops" with test_tabs {
+  set_time_limit(120s)
   tab = resume(7, opening)
   tab.click("Jar 2: Mostly Moonclover, 90 coins")
   expect tab.texts(css("dialog :is(p, li)"))

@@ -30,3 +30,18 @@ b {
     flex-basis: 100%;
   }
 }
+
+@media (max-width: 640px) {
+  header {
+    gap: 2px 8px;
+  }
+
+  h1 {
+    flex-basis: calc(100% - 100px);
+    font-size: min(5vw, 1.45rem);
+  }
+
+  p {
+    order: 1;
+  }
+}

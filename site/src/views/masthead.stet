@@ -1,4 +1,5 @@
 // The title, the date and the purse.
+import icons { Icon }
 import ../rules/calendar { month_of, week_count }
 import ../session
 import ./help { Help }
@@ -18,8 +19,12 @@ pub view Masthead() {
     </p>
     <p id="coins"><b>{session.coins.with_commas()}</b> " coins"</p>
     <nav aria-label="Game">
-      <button class="small" on.click={@shows_help = true}>"How to play"</button>
-      <button class="small" on.click={new_summer.propose()}>"New summer"</button>
+      <button class="small" on.click={@shows_help = true} aria-label="How to play">
+        <Icon name={icons.book_open}/><span class="wide-only">"How to play"</span>
+      </button>
+      <button class="small" on.click={new_summer.propose()} aria-label="New summer">
+        <Icon name={icons.dices}/><span class="wide-only">"New summer"</span>
+      </button>
     </nav>
   </header>
   if @shows_help { <Help on.close={@shows_help = false}/> }

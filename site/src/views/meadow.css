@@ -24,12 +24,14 @@
 }
 
 .patch {
+  position: relative;
   display: grid;
   grid-template: minmax(116px, 1fr) auto / minmax(0, 1fr);
   justify-items: center;
 }
 
 .plot {
+  position: static;
   width: 100%;
   height: 100%;
   border-radius: 40px;
@@ -37,6 +39,13 @@
   cursor: pointer;
   touch-action: manipulation;
   -webkit-tap-highlight-color: transparent;
+}
+
+/* A click on the sign places a bee too. */
+.plot::after {
+  position: absolute;
+  inset: 0;
+  content: "";
 }
 
 .plot.is-closed {
@@ -74,6 +83,7 @@
 }
 
 .party {
+  position: relative;
   display: flex;
   flex: none;
   align-items: center;
@@ -95,16 +105,16 @@
   }
 
   .patch {
-    grid-template-rows: 104px auto;
+    grid-template-rows: 96px auto;
   }
 
   .sign {
-    position: relative;
+    width: 100%;
   }
 
   .party {
     position: absolute;
-    top: -8px;
     right: 2px;
+    bottom: 16px;
   }
 }

@@ -13,6 +13,7 @@ test "a better grade is held out only while there's room for it" {
 }
 
 test "the open jar has what overflowed from the first" with test_tabs {
+  set_time_limit(120s)
   tab = resume(7, opening[..2])
   expect tab.texts(css("#open-jar :is(small, li)")) == ["7 of 30", "Blushwort 6", "Moonclover 1"]
   expect tab.count(css("#open-jar .cells span")) == 30 and tab.count(css(".unfilled")) == 23

@@ -24,11 +24,11 @@ header {
   font-size: 0.75rem;
 }
 
-/* Without `contain`, a canvas's own pixels would stretch its row. */
+/* The canvas fills its row, and its own pixels have no say in how high that is. */
 .lane {
   width: 100%;
-  height: 100%;
-  contain: size;
+  height: 0;
+  min-height: 100%;
 }
 
 small {

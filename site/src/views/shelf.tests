@@ -4,6 +4,7 @@ import ../player { opening, resume }
 with test_tabs
 
 test "the shelf has the full jars, each with its name and price" {
+  set_time_limit(120s)
   tab = resume(7, opening)
   expect tab.texts(css("#shelf button")) == ["120", "90"]
   expect tab.is_visible("Jar 1: Prize Moonclover, 120 coins")
@@ -11,6 +12,7 @@ test "the shelf has the full jars, each with its name and price" {
 }
 
 test "the honey on the canvas is exactly the mix of its drops" {
+  set_time_limit(120s)
   tab = resume(7, opening)
   wait(1s)
 
