@@ -30,6 +30,8 @@ spec fn traces_to(drop: Drop, rolls: [Roll]) -> Bool {
   0 <= drop.roll < rolls.size and rolls[drop.roll].flower == drop.flower
 }
 
+spec fn visits(rolls: [Roll], flower: Flower) -> Int { rolls.count(roll => roll.flower == flower) }
+
 pub fn Game.new(summer: Summer) -> Game { Game { meadow: Meadow(summer) } }
 
 // A saved game is only its summer and its plans. This stops at the first plan that's refused.
@@ -55,6 +57,13 @@ pub fn Game.play(edit self, plan: [Flower]) -> Bool {
   claim if result { @weeks_played == old @weeks_played + 1 } else { identical(self, old self) }
   claim identical(@meadow, old @meadow)
 
+  // Each bee rolls once, at the patch that she was sent to.
+  claim if result {
+    every flower: Flower {
+      visits(@rolls, flower) == visits(old @rolls, flower) + plan.count(other => other == flower)
+    }
+  }
+
   // What's been recorded or poured is never changed.
   claim @rolls.starts_with(old @rolls) and @drops.starts_with(old @drops)
 
@@ -62,8 +71,15 @@ pub fn Game.play(edit self, plan: [Flower]) -> Bool {
   if plan.size != workers_in(week) { return false }
 
   @weeks_played += 1
-  for flower in pouring_order(plan, open_jar(@drops).leader()) {
-    for crowd in 0..bees_at(plan, flower) { @visit(flower, week, crowd) }
+  order = pouring_order(plan, open_jar(@drops).leader())
+  for at, flower in order {
+    invariant every patch: Flower {
+      visits(@rolls, patch)
+        == visits(old @rolls, patch)
+          + order[..at].count(other => other == patch) * bees_at(plan, patch)
+    }
+
+    @send_party(flower, week, bees_at(plan, flower))
   }
 
   true
@@ -74,7 +90,24 @@ pub fn bees_at(plan: [Flower], flower: Flower) -> Int { plan.count(other => othe
 // The flower that leads the open jar is poured first, and then the larger parties of bees. That
 // keeps a lone explorer's nectar from crowding out the main crop.
 fn pouring_order(plan: [Flower], leader: Flower?) -> List<Flower> {
+  claim every flower: Flower { result.count(other => other == flower) == 1 }
+
   Flower.all.sorted_by(flower => (flower != leader, -bees_at(plan, flower)))
+}
+
+fn Game.send_party(edit self, flower: Flower, week: Week, bees: Int) {
+  proved require week < @weeks_played and bees >= 0
+  claim every patch: Flower {
+    visits(@rolls, patch) == visits(old @rolls, patch) + (if patch == flower { bees } else { 0 })
+  }
+
+  for crowd in 0..bees {
+    invariant every patch: Flower {
+      visits(@rolls, patch) == visits(old @rolls, patch) + (if patch == flower { crowd } else { 0 })
+    }
+
+    @visit(flower, week, crowd)
+  }
 }
 
 fn Game.visit(edit self, flower: Flower, week: Week, crowd: Crowd) {

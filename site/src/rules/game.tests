@@ -1,3 +1,4 @@
+import ./honey { earnings }
 import ./samples { plans_from }
 
 test "each bee rolls once, behind those that went to the same patch" {
@@ -36,4 +37,32 @@ test "the open jar's flower is poured first, and then the larger parties" {
   plan: Plan = [:moonclover, :fenstar, :fenstar, :fenstar, :sunspur]
   expect pouring_order(plan, :sunspur)[..3] == [:sunspur, :fenstar, :moonclover]
   expect pouring_order(plan, none)[..3] == [:fenstar, :moonclover, :sunspur]
+}
+
+// Plays a summer by the words of the rules, with only a tally of each flower in the open jar.
+fn coins_by_hand(meadow: Meadow, plans: [Plan]) -> Int {
+  var coins = 0, tally = [0; 6]
+  for week, plan in plans {
+    leader = if tally.sum() == 0 { none } else { tally.find(tally.max() else 0) }
+    parties = Flower.all.map(flower => plan.count(other => other == flower))
+    for patch in [0, 1, 2, 3, 4, 5].sorted_by(i => if i == leader { -99 } else { -parties[i] }) {
+      for ahead in 0..parties[patch] {
+        for _ in ahead..meadow.roll(Flower.all[patch], week, ahead) {
+          tally[patch] += 1
+          if tally.sum() == 30 { coins += price_by_hand(replace(edit tally, [0; 6])) }
+        }
+      }
+    }
+  }
+
+  coins + price_by_hand(tally)
+}
+
+fn price_by_hand(tally: [Int]) -> Int {
+  tally.sum() * (2 + tally.count(drops => drops > 15) + tally.count(drops => drops > 23))
+}
+
+test "any summer earns what the rules say" (summer: Summer, first: Flower, others: List<Flower>) {
+  plans = plans_from(others + [first])
+  expect earnings(Game.replay(summer, plans).drops) == coins_by_hand(Meadow(summer), plans)
 }

@@ -16,7 +16,7 @@ pub fn name_of(jar: Jar) -> Text {
 pub view JarPicture(jar: Jar, is_sealed: Bool = true, ...canvas) {
   <Picture
     aria-hidden="true"
-    subject={(jar, is_sealed)}
+    subject={(copy jar, is_sealed)}
     on.paint={paint_jar(value, jar, is_sealed)}
     ...
   />
