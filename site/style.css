@@ -1,6 +1,6 @@
 @import "stet/look";
 
-@palette { color: #9a5b0c; gray: warm }
+@palette { color: #8f530a; gray: warm }
 
 :root {
   --radius: 10px;
@@ -12,7 +12,8 @@
   --honey: #f5b62e;
 }
 
-:root, .light {
+/* It's always daylight here, whatever the device prefers. */
+body, .light {
   --background: #f8efd8;
   --foreground: #3b2a17;
   --card: #fffaee;
