@@ -56,6 +56,12 @@ test "the slider and the pointer choose the week whose dice are shown" {
   tab.type("Week", "9")
   expect tab.is_visible("The dice in week 10")
   expect tab.name_of(css("#bloom-sunspur .faces")) == "Faces 2, 3, 7, 7, 8, 8"
+
+  // Only an odd face has a pip in its middle.
+  middles =
+    List.filled_by(6, i => tab.color_at(css("#bloom-sunspur .faces"), F64(15 + 30 * i), 16.0))
+  expect middles.map(color => color.r < 100) == [false, true, true, true, false, false]
+
   tab.point_at(css("#bloom-moonclover .lane"), 2.0, 30.0)
   expect tab.is_visible("The dice in week 1")
   expect tab.name_of(css("#bloom-moonclover .faces")) == "Faces 4, 5, 6, 7, 8, 9"

@@ -19,6 +19,9 @@ test "the last week ends the summer, and the unfinished jar joins the shelf" wit
   expect tab.texts(css("#shelf button")) == ["120", "120", "120", "120", "54"]
   expect tab.texts(css("#coins, #takings :is(h2, dd)"))
     == ["534 coins", "5 jars from summer no. 7", "534", "1,580", "1,998"]
+  bars = tab.bounding_boxes(css("#takings .bar"))
+  expect (bars[0].width / bars[2].width).is_near(534.0 / 1998.0, 0.02)
+  expect (bars[1].width / bars[2].width).is_near(1580.0 / 1998.0, 0.02)
   expect tab.count(css("#blooms")) == 1
 }
 
