@@ -2,17 +2,17 @@
 import widgets/shortcuts
 import widgets/toasts
 import widgets/tooltips
-import ./views/new_summer { NewSummerDialog }
 import ./keys
 import ./session
+import ./views/bloom_chart { BloomChart }
 import ./views/controls { Controls }
 import ./views/masthead { Masthead }
 import ./views/meadow { MeadowView }
+import ./views/new_summer { NewSummerDialog }
 import ./views/open_jar { OpenJar }
 import ./views/scout_panel { ScoutPanel }
 import ./views/shelf { Shelf }
 import ./views/takings { Takings }
-import ./views/bloom_chart { BloomChart }
 
 view Page() {
   var listener = shortcuts.Listener()
