@@ -22,9 +22,9 @@ view Page() {
     on.keydown={if @listener.press(event, keys.commands) is some(move) { keys.make(move) }}
   >
     <Masthead/>
-    if session.is_over { <Takings game={session.game}/> } else { <Board/> }
+    if session.ending is some(ending) { <Takings ending={ending}/> } else { <Board/> }
     <Shelf/>
-    if session.is_over { <BloomChart game={session.game}/> }
+    if session.ending is some(ending) { <BloomChart ending={ending}/> }
     <NewSummerDialog/>
     <toasts.ToastList/>
     <tooltips.Tooltips/>

@@ -31,7 +31,8 @@ pub live is_rolling = @stage is :rolling(_)
 pub live game = if @is_rolling { before_latest_week() } else { @settled }
 pub live latest_rolls = @settled.rolls.filter(roll => roll.week == @settled.weeks_played - 1)
 pub live readings = scout.read_patches(@game.rolls, @game.weeks_played)
-pub live is_over = @game.week() is none and @stage is :planning
+pub live ending = if @stage is :planning { @game.ending() } else { none }
+pub live is_over = @ending is not none
 
 live drops_to_come = if @stage is :pouring(count) { count } else { 0 }
 pub live poured: List<Drop> = @game.drops[..max(0, @game.drops.size - @drops_to_come)]

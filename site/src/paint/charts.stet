@@ -2,7 +2,7 @@
 import browser
 import ../rules/calendar { Week, week_count }
 import ../rules/flowers { Flower }
-import ../rules/game { Game }
+import ../rules/game { Ending }
 import ../rules/hindsight { Bloom, mean_face, was_visited }
 import ../rules/meadow { Meadow }
 import ../rules/rolls { Roll, highest_face, mean_roll }
@@ -62,25 +62,25 @@ pub fn paint_notes(sheet: Sheet, rolls: [Roll], flower: Flower, weeks_played: In
 
 // The die's true average all summer. It's solid in the weeks when a bee visited, and hatched where
 // the patch bloomed with no bee there. Each roll is a dot.
-pub fn paint_bloom(sheet: Sheet, game: Game, bloom: Bloom, marked_week: Week) {
+pub fn paint_bloom(sheet: Sheet, ending: Ending, bloom: Bloom, marked_week: Week) {
   Sheet { pen, area } = sheet
   paint_frame(sheet, marked_week)
 
   pen.save()
-  trace_curve(sheet, game.meadow, bloom.flower)
+  trace_curve(sheet, ending.meadow, bloom.flower)
   pen.clip()
   for week in 0..week_count {
     (left, right) = (week_start(area, week).round(), week_start(area, week + 1).round())
-    opacity = if was_visited(game, bloom.flower, week) { 1.0 } else { 0.14 }
+    opacity = if was_visited(ending, bloom.flower, week) { 1.0 } else { 0.14 }
     slab(pen, left, 0.0, right - left, area.height, 0.0, css(bloom.flower.honey, opacity))
     if bloom.missed.has(week) { hatch(sheet, left, right) }
   }
 
   pen.restore()
 
-  trace_curve(sheet, game.meadow, bloom.flower)
+  trace_curve(sheet, ending.meadow, bloom.flower)
   outline(pen, faint_ink, 1.0)
-  for roll in game.rolls.filter(roll => roll.flower == bloom.flower) { paint_roll(sheet, roll) }
+  for roll in ending.rolls.filter(roll => roll.flower == bloom.flower) { paint_roll(sheet, roll) }
 }
 
 // The curve goes through each week's average, and is closed beyond the chart's sides.

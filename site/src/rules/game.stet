@@ -8,8 +8,9 @@ import ./rolls { Crowd, Roll }
 // Where each worker is to go.
 pub type Plan = List<Flower>
 
+// The meadow is private, so that no other file can read the dice before `ending` gives them away.
 pub type Game {
-  pub readonly meadow: Meadow,
+  meadow: Meadow,
   pub readonly weeks_played: Int = 0,
   pub readonly rolls: List<Roll> = [],
   pub readonly drops: List<Drop> = [],
@@ -49,6 +50,27 @@ pub fn Game.replay(summer: Summer, plans: [Plan]) -> Game {
 
 // The week that's next, or none once the summer is over.
 pub fn Game.week(self) -> Week? { Week.of(@weeks_played) }
+
+pub fn Game.summer(self) -> Summer { @meadow.summer }
+
+// A summer that's over, with its dice on show.
+pub type Ending {
+  pub readonly meadow: Meadow,
+  pub readonly rolls: List<Roll>,
+  pub readonly drops: List<Drop>,
+}
+
+pub fn Game.ending(self) -> Ending? {
+  // The dice are secret until all twenty weeks are played, and then they're the ones that were
+  // rolled.
+  claim (result is none) == (@weeks_played < 20)
+  claim if result is some(ending) {
+    ending.meadow == @meadow and ending.rolls == @rolls and ending.drops == @drops
+  }
+
+  if @week() is not none { return none }
+  Ending { meadow: @meadow, rolls: @rolls, drops: @drops }
+}
 
 // Plays a week. It returns false if the summer is over, or the plan isn't for just the workers
 // that the hive has.

@@ -21,6 +21,12 @@ test "a summer is twenty weeks and 120 flights" {
   expect not game.play(List.filled(5, Flower.sunspur))
 }
 
+test "the dice are given away after the twentieth week, and not before" {
+  plans = plans_from(Flower.all)
+  expect Game.replay(7, plans[..19]).ending() is none
+  expect Game.replay(7, plans).ending()?.meadow == Meadow(7)
+}
+
 test "a replay stops at a plan that couldn't have been played" {
   five = List.filled(5, Flower.sunspur)
   expect Game.replay(7, [five, [:sunspur], five]).weeks_played == 1

@@ -1,7 +1,8 @@
-// What can be told once the summer is over, and the dice are no longer secret.
+// What can be told once the summer is over, and the dice are no longer secret. Each pub function
+// takes an Ending or its Meadow, so the page can't call one during play.
 import ./calendar { Week, week_count }
 import ./flowers { Flower }
-import ./game { Game, Plan }
+import ./game { Ending, Game, Plan }
 import ./honey { earnings }
 import ./meadow { Meadow, Summer }
 import ./rolls { Roll }
@@ -19,8 +20,8 @@ fn mean_nectar(meadow: Meadow, flower: Flower, week: Week, crowd: Int) -> F64 {
   F64(die.sum(face => Roll { week, flower, crowd, face }.nectar())) / F64(die.size)
 }
 
-pub fn was_visited(game: Game, flower: Flower, week: Week) -> Bool {
-  game.rolls.any(roll => roll.flower == flower and roll.week == week)
+pub fn was_visited(ending: Ending, flower: Flower, week: Week) -> Bool {
+  ending.rolls.any(roll => roll.flower == flower and roll.week == week)
 }
 
 // How one flower's summer went. Each week of its bloom is either caught or missed.
@@ -28,29 +29,33 @@ pub data Bloom { key flower: Flower, peak: Week, caught: List<Week>, missed: Lis
 
 pub fn Bloom.weeks(self) -> Int { @caught.size + @missed.size }
 
-pub fn blooms(game: Game) -> List<Bloom> { Flower.all.map(flower => bloom_of(game, flower)) }
+pub fn blooms(ending: Ending) -> List<Bloom> { Flower.all.map(flower => bloom_of(ending, flower)) }
 
-fn bloom_of(game: Game, flower: Flower) -> Bloom {
+fn bloom_of(ending: Ending, flower: Flower) -> Bloom {
   var bloom = Bloom { flower, peak: 0, caught: [], missed: [] }
   for week in 0..week_count {
-    face = mean_face(game.meadow, flower, week)
-    if face > mean_face(game.meadow, flower, bloom.peak) { bloom.peak = week }
+    face = mean_face(ending.meadow, flower, week)
+    if face > mean_face(ending.meadow, flower, bloom.peak) { bloom.peak = week }
     if face < blooming_face { continue }
-    if was_visited(game, flower, week) { bloom.caught.push(week) } else { bloom.missed.push(week) }
+    if was_visited(ending, flower, week) {
+      bloom.caught.push(week)
+    } else {
+      bloom.missed.push(week)
+    }
   }
 
   bloom
 }
 
 // What the summer earns if the scout's advice is followed every week.
-pub fn scouts_earnings(summer: Summer) -> Int {
-  earnings_by(summer, (game, week) => scout.advise(game.rolls, week))
+pub fn scouts_earnings(meadow: Meadow) -> Int {
+  earnings_by(meadow.summer, (game, week) => scout.advise(game.rolls, week))
 }
 
 // What it earns for a keeper who knows every die's faces, though not how they'll land. She shares
 // out her bees as the scout does, so this is a good score and not the best possible.
-pub fn almanacs_earnings(summer: Summer) -> Int {
-  earnings_by(summer, (game, week) => informed_plan(game.meadow, week))
+pub fn almanacs_earnings(meadow: Meadow) -> Int {
+  earnings_by(meadow.summer, (_, week) => informed_plan(meadow, week))
 }
 
 fn informed_plan(meadow: Meadow, week: Week) -> Plan {

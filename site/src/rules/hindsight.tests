@@ -3,9 +3,10 @@ import ./samples { plans_from }
 test "a keeper who stays at one patch catches its whole bloom, and misses the rest" (
   summer: Summer,
 ) {
-  game = Game.replay(summer, plans_from([:sunspur]))
-  for bloom in blooms(game) {
-    totals = List.filled_by(20, week => game.meadow.die(bloom.flower, week).sum(face => Int(face)))
+  ending = Game.replay(summer, plans_from([:sunspur])).ending() else panic("it should be over")
+  for bloom in blooms(ending) {
+    totals =
+      List.filled_by(20, week => ending.meadow.die(bloom.flower, week).sum(face => Int(face)))
     weeks = List.filled_by(20, week => Week(week)).filter(week => totals[week] >= 24)
     expect totals[bloom.peak] == totals.max()
     if bloom.flower == :sunspur {
@@ -19,5 +20,5 @@ test "a keeper who stays at one patch catches its whole bloom, and misses the re
 test "scouting beats scattering, and knowing the dice beats scouting" {
   summer = each(1..=10)
   scattered = earnings(Game.replay(summer, plans_from(Flower.all)).drops)
-  expect scattered < scouts_earnings(summer) < almanacs_earnings(summer)
+  expect scattered < scouts_earnings(Meadow(summer)) < almanacs_earnings(Meadow(summer))
 }

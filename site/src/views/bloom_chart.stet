@@ -2,14 +2,14 @@
 import ../paint/charts { paint_bloom }
 import ../paint/dice { paint_faces }
 import ../rules/calendar { Week, month_of, week_count }
-import ../rules/game { Game }
+import ../rules/game { Ending }
 import ../rules/hindsight { Bloom, blooming_face }
 import ./picture { Picture }
 import ./swatch { FlowerName }
 
-pub view BloomChart(game: Game) {
-  live blooms = hindsight.blooms(game)
-  var week: Week = most_missed(hindsight.blooms(game))?.peak else 0
+pub view BloomChart(ending: Ending) {
+  live blooms = hindsight.blooms(ending)
+  var week: Week = most_missed(hindsight.blooms(ending))?.peak else 0
 
   <section id="blooms" class="panel">
     <h2>"The blooms you missed"</h2>
@@ -21,7 +21,9 @@ pub view BloomChart(game: Game) {
       </div>
       <b>"The dice in week {@week + 1}"</b>
     </div>
-    for bloom in @blooms { <Lane game={game} bloom={bloom} week={edit @week}/> }
+    for bloom in @blooms {
+      <Lane ending={ending} bloom={bloom} week={edit @week}/>
+    }
     <div class="lane-row">
       <input
         type="range"
@@ -44,8 +46,8 @@ view Legend() {
   </ul>
 }
 
-view Lane(game: Game, bloom: Bloom, edit week: Week) {
-  live die = game.meadow.die(bloom.flower, @week)
+view Lane(ending: Ending, bloom: Bloom, edit week: Week) {
+  live die = ending.meadow.die(bloom.flower, @week)
 
   fn point(event: PointerEvent) {
     @week = (event.x / event.width * F64(week_count)).floor().to_int_clamped(0, week_count - 1)
@@ -60,8 +62,8 @@ view Lane(game: Game, bloom: Bloom, edit week: Week) {
       class="lane"
       role="img"
       aria-label="At its best in week {bloom.peak + 1}"
-      subject={(game.meadow.summer, copy game.rolls, @week)}
-      on.paint={paint_bloom(value, game, bloom, @week)}
+      subject={(ending.meadow.summer, copy ending.rolls, @week)}
+      on.paint={paint_bloom(value, ending, bloom, @week)}
       on.pointerdown={point(event)}
       on.pointermove={point(event)}
     />

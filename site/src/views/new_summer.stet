@@ -21,7 +21,7 @@ task follow_link {
 
   if session.game.weeks_played == 0 {
     session.begin(summer)
-  } else if summer != session.game.meadow.summer {
+  } else if summer != session.game.summer() {
     @proposed = summer
   }
 }
@@ -29,7 +29,7 @@ task follow_link {
 pub action copy_link() {
   skip if running
 
-  summer = session.game.meadow.summer
+  summer = session.game.summer()
   if await Clipboard.write("{window.location.origin}/?summer={summer}") {
     toasts.show("The link is copied. Whoever opens it will meet the same dice.")
   } else {
@@ -58,7 +58,7 @@ view Chooser(suggestion: Summer) {
         <small>"From 1 to 99999. The same number always has the same blooms."</small>
       </label>
       if session.game.weeks_played > 0 {
-        <p>"This clears the shelf from summer no. {session.game.meadow.summer}."</p>
+        <p>"This clears the shelf from summer no. {session.game.summer()}."</p>
       }
       <footer>
         <button type="button" on.click={@proposed = none}>"Cancel"</button>

@@ -1,19 +1,19 @@
 // What the summer earned, beside what two other keepers would have earned from the same dice.
-import ../rules/game { Game }
+import ../rules/game { Ending }
 import ../rules/hindsight { almanacs_earnings, scouts_earnings }
 import ../rules/honey { earnings, fill_jars }
 import ./new_summer
 
-pub view Takings(game: Game) {
-  live coins = earnings(game.drops)
-  live scouts = scouts_earnings(game.meadow.summer)
-  live almanacs = almanacs_earnings(game.meadow.summer)
+pub view Takings(ending: Ending) {
+  live coins = earnings(ending.drops)
+  live scouts = scouts_earnings(ending.meadow)
+  live almanacs = almanacs_earnings(ending.meadow)
   live most = max(@coins, max(@scouts, @almanacs))
 
   <section id="takings">
     <div>
       <h2 tabindex="-1" autofocus>
-        "{fill_jars(game.drops).size.with_noun("jar", "jars")} from summer no. {game.meadow.summer}"
+        "{fill_jars(ending.drops).size.with_noun("jar", "jars")} from summer no. {ending.meadow.summer}"
       </h2>
       <p>
         "{verdict(@coins, @scouts, @almanacs)} Pick up any jar to see where its drops came from."
