@@ -1,9 +1,8 @@
 // The game that's on the screen, and the bees that have been placed for the coming week.
-import json { Json }
-import storage
+import ./diary
 import ./rules/calendar { workers_in }
 import ./rules/flowers { Flower }
-import ./rules/game { Game, Plan }
+import ./rules/game { Plan }
 import ./rules/honey { Drop, earnings }
 import ./rules/meadow { Summer }
 import ./rules/scout
@@ -11,25 +10,16 @@ import ./rules/scout
 const rolling_time = 900ms
 const time_a_drop = 45ms
 
-data Diary { summer: Summer, plans: List<Plan> = [] }
-Diary is Json
-
 // A week is settled and saved as soon as the bees are sent. The stages only delay showing it, so
 // they can be cut short at any moment.
 type Stage = planning | rolling(since: Moment) | pouring(drops_to_come: Int)
 
-var first_summer = random_summer()
 var stage = Stage.planning
 pub var plan: Plan = []
 
-live diary = storage.slot("diary", Diary { summer: @first_summer }, on.outside_change: set_plan([]))
-live settled = Game.replay(@diary.value.summer, @diary.value.plans)
-live played_plans: List<Plan> = @diary.value.plans[..@settled.weeks_played]
-live latest_plan: Plan = @played_plans.last() else []
-
 pub live is_rolling = @stage is :rolling(_)
-pub live game = if @is_rolling { before_latest_week() } else { @settled }
-pub live latest_rolls = @settled.rolls.filter(roll => roll.week == @settled.weeks_played - 1)
+pub live game = if @is_rolling { diary.before_latest_week() } else { diary.game }
+pub live latest_rolls = diary.game.rolls.filter(roll => roll.week == diary.game.weeks_played - 1)
 pub live readings = scout.read_patches(@game.rolls, @game.weeks_played)
 pub live ending = if @stage is :planning { @game.ending() } else { none }
 pub live is_over = @ending is not none
@@ -41,18 +31,12 @@ pub live coins = earnings(@poured)
 pub live workers = @game.week().map(week => workers_in(week)) else 0
 pub live advice: Plan = @game.week().map(week => scout.advise(@game.rolls, week)) else []
 pub live can_plan = @workers > 0 and not @is_rolling
-pub live bees_out = if @is_rolling { @latest_plan } else { @plan }
+pub live bees_out = if @is_rolling { diary.latest_plan } else { @plan }
 pub live idle_bees = @workers - @plan.size
 pub live is_ready = @idle_bees == 0 and not @plan.is_empty()
 
-fn before_latest_week() -> Game {
-  Game.replay(@diary.value.summer, @played_plans[..max(0, @played_plans.size - 1)])
-}
-
-pub fn random_summer() -> Summer { 1 + Random.below(99_999) }
-
 pub fn begin(summer: Summer) {
-  @diary.set(Diary { summer })
+  diary.begin(summer)
   set_plan([])
 }
 
@@ -79,7 +63,7 @@ pub fn recall_bee(flower: Flower) {
   _ = @plan.remove(at)
 }
 
-pub fn repeat_last_week() { set_plan(@latest_plan) }
+pub fn repeat_last_week() { set_plan(diary.latest_plan) }
 
 // While the dice are rolling, the advice on show is still last week's.
 pub fn follow_scout() {
@@ -89,7 +73,7 @@ pub fn follow_scout() {
 pub fn send_bees() {
   if not @is_ready { return }
 
-  @diary.set(Diary { summer: @diary.value.summer, plans: @played_plans + [@plan] })
+  diary.record_week(@plan)
   set_plan([])
   if not prefers_stillness() { show_week() }
 }

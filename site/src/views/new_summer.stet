@@ -3,12 +3,13 @@ import browser
 import router
 import widgets/dialog
 import widgets/toasts
+import ../diary
 import ../rules/meadow { Summer }
 import ../session
 
 var proposed: Summer? = none
 
-pub fn propose() { @proposed = session.random_summer() }
+pub fn propose() { @proposed = diary.random_summer() }
 
 // A link never replaces a game without asking, unless nothing has been played in it.
 task follow_link {
