@@ -16,29 +16,56 @@ pub type Game {
   pub readonly drops: List<Drop> = [],
 }
   claim 0 <= @weeks_played <= week_count
-  // Every recorded roll is from a week that's been played, and is a face that its die had then.
+  // Every recorded roll is from a week that's been played, and has the face that was fixed for it.
   claim every roll in @rolls { roll.week < @weeks_played and is_fair(roll, @meadow) }
+  // The bees at a patch are numbered 0, 1, 2 and so on, afresh in each week.
+  claim every i in 0..@rolls.size {
+    @rolls[i].crowd == visits(@rolls[..i], @rolls[i].flower, @rolls[i].week)
+  }
   // Every drop traces to one recorded roll, which was made at that drop's flower.
   claim every drop in @drops { traces_to(drop, @rolls) }
   // Every roll has just as many drops as it earned, so none is lost and none is made up.
   claim every i in 0..@rolls.size { @drops.count(drop => drop.roll == i) == @rolls[i].nectar() }
 
 spec fn is_fair(roll: Roll, meadow: Meadow) -> Bool {
-  meadow.die(roll.flower, roll.week).has(roll.face)
+  roll.face == meadow.roll(roll.flower, roll.week, roll.crowd)
+    and meadow.die(roll.flower, roll.week).has(roll.face)
 }
 
 spec fn traces_to(drop: Drop, rolls: [Roll]) -> Bool {
   0 <= drop.roll < rolls.size and rolls[drop.roll].flower == drop.flower
 }
 
-spec fn visits(rolls: [Roll], flower: Flower) -> Int { rolls.count(roll => roll.flower == flower) }
+spec fn visits(rolls: [Roll], flower: Flower, week: Int) -> Int {
+  rolls.count(roll => roll.flower == flower and roll.week == week)
+}
+
+// No bee escapes a crowd. If another got to her patch first, she brings home less than she rolled.
+pub proof fn latecomers_lose_nectar(game: Game, first: Int, later: Int) {
+  require 0 <= first < later < game.rolls.size
+  require game.rolls[first].flower == game.rolls[later].flower
+  require game.rolls[first].week == game.rolls[later].week and game.rolls[later].face > 0
+  claim game.drops.count(drop => drop.roll == later) < game.rolls[later].face
+}
 
 pub fn Game.new(summer: Summer) -> Game { Game { meadow: Meadow(summer) } }
 
 // A saved game is only its summer and its plans. This stops at the first plan that's refused.
 pub fn Game.replay(summer: Summer, plans: [Plan]) -> Game {
   // Whatever is played, the blooms are the ones that were dealt before play began.
-  claim result.meadow == Meadow(summer)
+  claim result.meadow == Meadow(summer) and result.summer() == summer
+
+  // It plays the plans in turn, and stops early only at one that couldn't have been played.
+  claim result.weeks_played <= plans.size
+  claim every week in 0..result.weeks_played {
+    every flower: Flower {
+      visits(result.rolls, flower, week) == plans[week].count(other => other == flower)
+    }
+  }
+
+  claim if result.week() is some(week) and week < plans.size {
+    plans[week].size != workers_in(week)
+  }
 
   var game = Game(summer)
   for plan in plans {
@@ -79,12 +106,15 @@ pub fn Game.play(edit self, plan: [Flower]) -> Bool {
   claim if result { @weeks_played == old @weeks_played + 1 } else { identical(self, old self) }
   claim identical(@meadow, old @meadow)
 
-  // Each bee rolls once, at the patch that she was sent to.
+  // Each bee rolls once, at the patch that she was sent to, and every new roll has this week's
+  // date.
   claim if result {
     every flower: Flower {
-      visits(@rolls, flower) == visits(old @rolls, flower) + plan.count(other => other == flower)
+      visits(@rolls, flower, old @weeks_played) == plan.count(other => other == flower)
     }
   }
+
+  claim every i in (old @rolls.size)..@rolls.size { @rolls[i].week == old @weeks_played }
 
   // What's been recorded or poured is never changed.
   claim @rolls.starts_with(old @rolls) and @drops.starts_with(old @drops)
@@ -96,10 +126,11 @@ pub fn Game.play(edit self, plan: [Flower]) -> Bool {
   order = pouring_order(plan, open_jar(@drops).leader())
   for at, flower in order {
     invariant every patch: Flower {
-      visits(@rolls, patch)
-        == visits(old @rolls, patch)
-          + order[..at].count(other => other == patch) * bees_at(plan, patch)
+      visits(@rolls, patch, week)
+        == order[..at].count(other => other == patch) * bees_at(plan, patch)
     }
+
+    invariant every i in (old @rolls.size)..@rolls.size { @rolls[i].week == week }
 
     @send_party(flower, week, bees_at(plan, flower))
   }
@@ -118,14 +149,21 @@ fn pouring_order(plan: [Flower], leader: Flower?) -> List<Flower> {
 }
 
 fn Game.send_party(edit self, flower: Flower, week: Week, bees: Int) {
-  proved require week < @weeks_played and bees >= 0
+  proved require week < @weeks_played and bees >= 0 and visits(@rolls, flower, week) == 0
   claim every patch: Flower {
-    visits(@rolls, patch) == visits(old @rolls, patch) + (if patch == flower { bees } else { 0 })
+    visits(@rolls, patch, week)
+      == visits(old @rolls, patch, week) + (if patch == flower { bees } else { 0 })
+  }
+
+  claim @rolls.starts_with(old @rolls)
+  claim every i in (old @rolls.size)..@rolls.size {
+    @rolls[i].week == week and @rolls[i].flower == flower
   }
 
   for crowd in 0..bees {
     invariant every patch: Flower {
-      visits(@rolls, patch) == visits(old @rolls, patch) + (if patch == flower { crowd } else { 0 })
+      visits(@rolls, patch, week)
+        == visits(old @rolls, patch, week) + (if patch == flower { crowd } else { 0 })
     }
 
     @visit(flower, week, crowd)
@@ -133,7 +171,7 @@ fn Game.send_party(edit self, flower: Flower, week: Week, bees: Int) {
 }
 
 fn Game.visit(edit self, flower: Flower, week: Week, crowd: Crowd) {
-  proved require week < @weeks_played
+  proved require week < @weeks_played and crowd == visits(@rolls, flower, week)
 
   roll = Roll { week, flower, crowd, face: @meadow.roll(flower, week, crowd) }
   @drops.grow_by(roll.nectar(), Drop { roll: @rolls.size, flower })
