@@ -16,12 +16,22 @@ pub table Grade | least_drops: Int | coins_a_drop: Int {
 // The drops are in the order in which they were poured.
 pub data Jar { drops: List<Drop> = [] }
 
+spec fn share_of(jar: Jar, flower: Flower) -> Int { jar.drops.count(drop => drop.flower == flower) }
+
+// The coins for each drop, as README.md gives them. The claims here spell out their numbers, so
+// that a slip in the table above can't change them too.
+spec fn posted_rate(jar: Jar) -> Int {
+  if any flower: Flower { share_of(jar, flower) >= 24 } { return 4 }
+  if any flower: Flower { share_of(jar, flower) >= 16 } { return 3 }
+  2
+}
+
 // Fills one jar after another.
 pub fn fill_jars(drops: [Drop]) -> List<Jar> {
   // Each drop is in exactly one jar, and the jars hold nothing else.
   claim result.flat_map(jar => jar.drops) == drops
-  claim every jar in result { 1 <= jar.drops.size <= jar_size }
-  claim every i in 0..result.size - 1 { result[i].drops.size == jar_size }
+  claim every jar in result { 1 <= jar.drops.size <= 30 }
+  claim every i in 0..result.size - 1 { result[i].drops.size == 30 }
 
   var jars = List<Jar>(), poured = 0
   while poured < drops.size {
@@ -36,7 +46,11 @@ pub fn fill_jars(drops: [Drop]) -> List<Jar> {
 }
 
 // The jar that the next drop will go into, which is empty if the last one has just been filled.
-pub fn open_jar(drops: [Drop]) -> Jar { Jar { drops: drops[drops.size - drops.size % jar_size..] } }
+pub fn open_jar(drops: [Drop]) -> Jar {
+  claim result.drops == drops[drops.size / 30 * 30..]
+
+  Jar { drops: drops[drops.size - drops.size % jar_size..] }
+}
 
 pub fn Jar.is_full(self) -> Bool { @drops.size == jar_size }
 
@@ -55,12 +69,36 @@ pub fn Jar.drops_by_roll(self) -> Map<Int, Int> {
 
 // The flowers that are in the jar, from the most drops to the fewest.
 pub fn Jar.flowers(self) -> List<Flower> {
-  Flower.all.filter(flower => @drops_of(flower) > 0).sorted_by(flower => -@drops_of(flower))
+  claim every flower: Flower {
+    result.count(other => other == flower) == min(1, share_of(self, flower))
+  }
+
+  claim every later in 0..result.size {
+    every earlier in 0..later {
+      share_of(self, result[earlier]) >= share_of(self, result[later])
+    }
+  }
+
+  present = Flower.all.filter(flower => @drops_of(flower) > 0)
+  prove every flower: Flower {
+    present.count(other => other == flower) == min(1, share_of(self, flower))
+  }
+
+  present.sorted_by(flower => -@drops_of(flower))
 }
 
-pub fn Jar.leader(self) -> Flower? { @flowers().first() }
+pub fn Jar.leader(self) -> Flower? {
+  claim (result is none) == @drops.is_empty()
+  claim if result is some(leader) {
+    every flower: Flower { share_of(self, flower) <= share_of(self, leader) }
+  }
+
+  @flowers().first()
+}
 
 pub fn Jar.grade(self) -> Grade {
+  claim result.coins_a_drop == posted_rate(self)
+
   if @reaches(:prize) { :prize } else if @reaches(:varietal) { :varietal } else { :blend }
 }
 
@@ -69,6 +107,8 @@ fn Jar.reaches(self, grade: Grade) -> Bool {
 }
 
 pub fn Jar.price(self) -> Int {
+  claim result == @drops.size * posted_rate(self)
+
   // A jar pays extra just when one flower fills more than half of it.
   claim (result > 2 * @drops.size)
     == (any flower: Flower { 2 * @drops.count(drop => drop.flower == flower) > jar_size })
@@ -82,7 +122,22 @@ pub proof fn no_drop_spoils_a_jar(jar: Jar, fuller: Jar, drop: Drop) {
   claim fuller.price() > jar.price()
 }
 
-pub fn earnings(drops: [Drop]) -> Int { fill_jars(drops).sum(jar => jar.price()) }
+pub fn earnings(drops: [Drop]) -> Int {
+  // Every jar is sold, even the last, so no drop goes unpaid and none is paid more than double.
+  claim result == fill_jars(drops).sum(jar => jar.drops.size * posted_rate(jar))
+  claim 2 * drops.size <= result <= 4 * drops.size
+
+  jars = fill_jars(drops)
+  proof each_drop_earns_two_to_four(jars)
+  jars.sum(jar => jar.price())
+}
+
+proof fn each_drop_earns_two_to_four(jars: [Jar]) {
+  spec drop_count = jars.flat_map(jar => jar.drops).size
+  claim 2 * drop_count <= jars.sum(jar => jar.drops.size * posted_rate(jar)) <= 4 * drop_count
+
+  if jars.size > 0 { each_drop_earns_two_to_four(jars[..jars.size - 1]) }
+}
 
 pub fn Jar.color(self) -> Color? {
   claim (result is none) == @drops.is_empty()
