@@ -26,6 +26,8 @@ pub type Game {
   claim every drop in @drops { traces_to(drop, @rolls) }
   // Every roll has just as many drops as it earned, so none is lost and none is made up.
   claim every i in 0..@rolls.size { @drops.count(drop => drop.roll == i) == @rolls[i].nectar() }
+  // The drops are poured in the order of their rolls.
+  claim every i in 1..@drops.size { @drops[i - 1].roll <= @drops[i].roll }
 
 spec fn is_fair(roll: Roll, meadow: Meadow) -> Bool {
   roll.face == meadow.roll(roll.flower, roll.week, roll.crowd)
@@ -38,6 +40,13 @@ spec fn traces_to(drop: Drop, rolls: [Roll]) -> Bool {
 
 spec fn visits(rolls: [Roll], flower: Flower, week: Int) -> Int {
   rolls.count(roll => roll.flower == flower and roll.week == week)
+}
+
+// The flower that leads the open jar goes first, and a smaller party never goes before a larger.
+spec fn may_precede(first: Flower, second: Flower, plan: [Flower], leader: Flower?) -> Bool {
+  first == leader
+    or (second != leader
+      and plan.count(other => other == first) >= plan.count(other => other == second))
 }
 
 // No bee escapes a crowd. If another got to her patch first, she brings home less than she rolled.
@@ -116,6 +125,13 @@ pub fn Game.play(edit self, plan: [Flower]) -> Bool {
 
   claim every i in (old @rolls.size)..@rolls.size { @rolls[i].week == old @weeks_played }
 
+  // The week's rolls are in the order for pouring.
+  claim every later in (old @rolls.size)..@rolls.size {
+    every earlier in (old @rolls.size)..later {
+      may_precede(@rolls[earlier].flower, @rolls[later].flower, plan, open_jar(old @drops).leader())
+    }
+  }
+
   // What's been recorded or poured is never changed.
   claim @rolls.starts_with(old @rolls) and @drops.starts_with(old @drops)
 
@@ -123,7 +139,8 @@ pub fn Game.play(edit self, plan: [Flower]) -> Bool {
   if plan.size != workers_in(week) { return false }
 
   @weeks_played += 1
-  order = pouring_order(plan, open_jar(@drops).leader())
+  leader = open_jar(@drops).leader()
+  order = pouring_order(plan, leader)
   for at, flower in order {
     invariant every patch: Flower {
       visits(@rolls, patch, week)
@@ -131,6 +148,17 @@ pub fn Game.play(edit self, plan: [Flower]) -> Bool {
     }
 
     invariant every i in (old @rolls.size)..@rolls.size { @rolls[i].week == week }
+    invariant every later in (old @rolls.size)..@rolls.size {
+      every earlier in (old @rolls.size)..later {
+        may_precede(@rolls[earlier].flower, @rolls[later].flower, plan, leader)
+      }
+    }
+
+    invariant every i in (old @rolls.size)..@rolls.size {
+      every waiting in at..order.size {
+        may_precede(@rolls[i].flower, order[waiting], plan, leader)
+      }
+    }
 
     @send_party(flower, week, bees_at(plan, flower))
   }
@@ -144,6 +172,9 @@ pub fn bees_at(plan: [Flower], flower: Flower) -> Int { plan.count(other => othe
 // keeps a lone explorer's nectar from crowding out the main crop.
 fn pouring_order(plan: [Flower], leader: Flower?) -> List<Flower> {
   claim every flower: Flower { result.count(other => other == flower) == 1 }
+  claim every later in 0..result.size {
+    every earlier in 0..later { may_precede(result[earlier], result[later], plan, leader) }
+  }
 
   Flower.all.sorted_by(flower => (flower != leader, -bees_at(plan, flower)))
 }
