@@ -25,7 +25,7 @@ const full_dice: List<Die> = [
 const stray_bloom = 12
 
 // A spell of flowering, which rises to its peak and fades over `reach` weeks on either side.
-data Flush { peak: Int, reach: Int, height: Percent }
+data Flush { peak: Week, reach: Int, height: Percent }
 
 fn Flush.bloom(self, week: Week) -> Percent {
   distance = F64(week - @peak) / F64(@reach)
@@ -42,6 +42,7 @@ fn Patch.bloom(self, week: Week) -> Percent {
 }
 
 pub type Meadow { pub readonly summer: Summer, patches: List<Patch> }
+  claim @patches.size == Flower.all.size
 
 pub fn Meadow.new(summer: Summer) -> Meadow {
   var rng = random.new(summer)
@@ -62,7 +63,7 @@ pub fn Meadow.new(summer: Summer) -> Meadow {
 }
 
 // Every flower has a main flush, and about half have a weaker one at another time of year.
-fn plan_flushes(edit rng: Rng, peak: Int) -> List<Flush> {
+fn plan_flushes(edit rng: Rng, peak: Week) -> List<Flush> {
   var flushes: List<Flush> = [Flush { peak, reach: 5 + rng.below(3), height: 100 }]
   if rng.chance(0.5) {
     other_peak = (peak + 8 + rng.below(5)) % week_count
@@ -74,6 +75,8 @@ fn plan_flushes(edit rng: Rng, peak: Int) -> List<Flush> {
 
 // The faces that a flower's die has in this week.
 pub fn Meadow.die(self, flower: Flower, week: Week) -> Die {
+  claim never panics
+
   patch = @patches[Int(flower)]
   bloom = patch.bloom(week)
   patch.full_die.map(face => faded(face, bloom))
@@ -85,6 +88,7 @@ fn faded(face: Face, bloom: Percent) -> Face { (face * bloom + 50) / 100 }
 // people who play the same summer meet the same dice.
 pub fn Meadow.roll(self, flower: Flower, week: Week, crowd: Crowd) -> Face {
   claim @die(flower, week).has(result)
+  claim never panics
 
   place = (week * Flower.all.size + Int(flower)) * most_workers + crowd
   var luck = random.stream(@summer, place + 1)
