@@ -1,8 +1,8 @@
 // The scout's advice. She's given the record of rolls and the date, and never the meadow, so she
 // knows just what the beekeeper does.
-import ./calendar { Week, week_count, workers_in }
+import ./calendar { Week, most_workers, week_count, workers_in }
 import ./flowers { Flower }
-import ./rolls { Roll }
+import ./rolls { Face, Roll, highest_face }
 
 // The trust in a roll from last week. It's large enough to be halved for every week of the summer.
 const full_trust = 1 << week_count
@@ -31,16 +31,27 @@ pub proof fn older_rolls_count_for_less(older: Week, newer: Week, weeks_played: 
   claim if newer == older + 1 { trust(newer, weeks_played) == 2 * trust(older, weeks_played) }
 }
 
-// What the scout knows of one patch.
-pub data Reading { key flower: Flower, trust: Int, trusted_faces: Int, last_visit: Week? }
+// What the scout knows of one patch. No other file can make one up, or change one.
+pub type Reading {
+  pub readonly key flower: Flower,
+  trust: Int,
+  trusted_faces: Int,
+  pub readonly last_visit: Week?,
+}
+  claim 0 <= @trusted_faces <= highest_face * @trust
 
 pub fn read_patch(rolls: [Roll], flower: Flower, weeks_played: Int) -> Reading {
   require 0 <= weeks_played <= week_count
   spec observed = rolls.filter(roll => roll.flower == flower and roll.week < weeks_played)
   claim result.trust == observed.sum(roll => trust(roll.week, weeks_played))
   claim result.trusted_faces == observed.sum(roll => trust(roll.week, weeks_played) * roll.face)
+  claim result.flower == flower and result.last_visit == observed.map(roll => roll.week).max()
+
+  // However long ago a patch was tried, she never takes it for untried.
+  claim if observed.is_empty() { result.trust == 0 } else { result.trust > 0 }
 
   seen = rolls.filter(roll => roll.flower == flower and roll.week < weeks_played)
+  proof totals_keep_within(seen, weeks_played, 0, highest_face)
   Reading {
     flower,
     trust: seen.sum(roll => trust(roll.week, weeks_played)),
@@ -49,12 +60,37 @@ pub fn read_patch(rolls: [Roll], flower: Flower, weeks_played: Int) -> Reading {
   }
 }
 
+// However they're weighed, the rolls average no less than the lowest and no more than the highest.
+proof fn totals_keep_within(seen: [Roll], weeks_played: Int, lowest: Face, highest: Face) {
+  require 0 <= weeks_played <= week_count
+  require every roll in seen { lowest <= roll.face <= highest }
+
+  spec total_trust = seen.sum(roll => trust(roll.week, weeks_played))
+  claim lowest * total_trust
+    <= seen.sum(roll => trust(roll.week, weeks_played) * roll.face)
+    <= highest * total_trust
+
+  if seen.size > 0 {
+    totals_keep_within(seen[..seen.size - 1], weeks_played, lowest, highest)
+  }
+}
+
 pub fn read_patches(rolls: [Roll], weeks_played: Int) -> List<Reading> {
+  claim result.size == 6
+  claim every flower: Flower {
+    result[Int(flower)] == read_patch(rolls, flower, weeks_played)
+  }
+
   Flower.all.map(flower => read_patch(rolls, flower, weeks_played))
 }
 
-// The average roll, with each weighed by its trust. It's none for a patch that nobody has tried.
+// The average roll, with each weighed by its trust.
+spec fn average(reading: Reading) -> F64 { F64(reading.trusted_faces) / F64(reading.trust) }
+
+// This is none for a patch that nobody has tried.
 pub fn Reading.estimate(self) -> F64? {
+  claim if @trust == 0 { result is none } else { result == average(self) }
+
   if @trust == 0 { none } else { F64(@trusted_faces) / F64(@trust) }
 }
 
@@ -62,40 +98,128 @@ pub fn Reading.estimate(self) -> F64? {
 pub fn Reading.certainty(self) -> F64 { F64(@trust) / F64(@trust + trust_in_hope) }
 
 fn Reading.hope(self) -> F64 {
-  F64(@trusted_faces + hoped_face * trust_in_hope) / F64(@trust + trust_in_hope)
+  (F64(@trusted_faces) + F64(hoped_face * trust_in_hope)) / (F64(@trust) + F64(trust_in_hope))
 }
 
 // The patch with the highest estimate, if any has been tried.
 pub fn favorite(readings: [Reading]) -> Flower? {
+  claim (result is none) == every reading in readings { reading.trust == 0 }
+  claim if result is some(flower) {
+    any best in readings {
+      best.flower == flower
+        and best.trust > 0
+        and every other in readings { other.trust == 0 or average(other) <= average(best) }
+    }
+  }
+
   tried = readings.filter(reading => reading.trust > 0)
-  tried.max_by(reading => (reading.estimate() else 0.0).ordered_bits())?.flower
+  tried.max_by(reading => reading.estimate() else 0.0)?.flower
 }
 
 // The nectar that the scout looks for from one more bee, at a patch that has `crowd` already.
-fn Reading.promise(self, crowd: Int) -> F64 {
+fn Reading.promise(self, crowd: Size) -> F64 {
+  claim identical(result, expected_nectar(self, crowd))
+  claim never panics
+
   face = if crowd == 0 { @hope() } else { @estimate() else guessed_face }
   face - F64(crowd)
 }
 
+// The spec functions spell out their numbers, so that a slip in a constant can't change them too.
+spec fn expected_nectar(reading: Reading, crowd: Size) -> F64 {
+  claim result.is_finite()
+
+  three_weeks_old = 262_144
+  if crowd == 0 {
+    return (F64(reading.trusted_faces) + F64(7 * three_weeks_old))
+      / (F64(reading.trust) + F64(three_weeks_old))
+  }
+
+  (if reading.trust == 0 { 2.0 } else { average(reading) }) - F64(crowd)
+}
+
+// What the next bee is worth at a patch, once the bees of `sent` have gone.
+spec fn worth_of(readings: [Reading], flower: Flower, sent: [Flower]) -> F64 {
+  require readings.size == 6 and sent.size < most_workers
+  claim not result.is_nan()
+
+  expected_nectar(readings[Int(flower)], sent.count(other => other == flower))
+    * (if flower == favorite(readings) { 1.5 } else { 1.0 })
+}
+
 pub fn advise(rolls: [Roll], week: Week) -> List<Flower> {
+  spec known = read_patches(rolls, week)
   claim result.size == workers_in(week)
 
+  // Each bee in turn goes where she's worth the most.
+  claim every bee in 0..result.size {
+    every other: Flower {
+      worth_of(known, other, result[..bee]) <= worth_of(known, result[bee], result[..bee])
+    }
+  }
+
   readings = read_patches(rolls, week)
-  share_out(week, favorite(readings), (flower, crowd) => readings[Int(flower)].promise(crowd))
+  plan =
+    share_out(week, favorite(readings), (flower, crowd) => readings[Int(flower)].promise(crowd))
+  prove every bee in 0..plan.size {
+    every other: Flower {
+      weighed(
+        other,
+        plan[..bee],
+        favorite(readings),
+        (flower, crowd) => readings[Int(flower)].promise(crowd),
+      ) == worth_of(readings, other, plan[..bee])
+    }
+  }
+
+  plan
+}
+
+spec fn weighed(
+  flower: Flower,
+  sent: [Flower],
+  main_crop: Flower?,
+  nectar: fn(Flower, Int) -> F64,
+) -> F64 {
+  nectar(flower, sent.count(other => other == flower))
+    * (if flower == main_crop { 1.5 } else { 1.0 })
+}
+
+spec fn is_best(
+  choice: Flower,
+  sent: [Flower],
+  main_crop: Flower?,
+  nectar: fn(Flower, Int) -> F64,
+) -> Bool {
+  every other: Flower {
+    not (weighed(other, sent, main_crop, nectar) > weighed(choice, sent, main_crop, nectar))
+  }
 }
 
 // Sends each of the week's workers in turn to the patch where she's worth the most, given the crowd
 // that's already there.
 pub fn share_out(week: Week, main_crop: Flower?, nectar: fn(Flower, Int) -> F64) -> List<Flower> {
+  claim result.size == workers_in(week)
+  claim every bee in 0..result.size { is_best(result[bee], result[..bee], main_crop, nectar) }
+
   var plan = List<Flower>()
   for _ in 0..workers_in(week) {
+    invariant every bee in 0..plan.size { is_best(plan[bee], plan[..bee], main_crop, nectar) }
+
     var best = Flower.moonclover, best_worth = -F64.infinity()
-    for flower in Flower.all {
+    for at, flower in Flower.all {
+      invariant best_worth == -F64.infinity()
+        or best_worth == weighed(best, plan, main_crop, nectar)
+      invariant every other: Flower {
+        if Int(other) < at { not (weighed(other, plan, main_crop, nectar) > best_worth) }
+      }
+
       crowd = plan.count(other => other == flower)
       worth = nectar(flower, crowd) * (if flower == main_crop { loyalty } else { 1.0 })
       if worth > best_worth { (best, best_worth) = (flower, worth) }
     }
 
+    prove is_best(best, plan, main_crop, nectar)
     plan.push(best)
   }
 
