@@ -148,17 +148,23 @@ spec fn worth_of(readings: [Reading], flower: Flower, sent: [Flower]) -> F64 {
 }
 
 pub fn advise(rolls: [Roll], week: Week) -> List<Flower> {
-  spec known = read_patches(rolls, week)
+  claim result.size == workers_in(week)
+  claim result == plan_for(read_patches(rolls, week), week)
+
+  plan_for(read_patches(rolls, week), week)
+}
+
+fn plan_for(readings: [Reading], week: Week) -> List<Flower> {
+  proved require readings.size == 6
   claim result.size == workers_in(week)
 
   // Each bee in turn goes where she's worth the most.
   claim every bee in 0..result.size {
     every other: Flower {
-      worth_of(known, other, result[..bee]) <= worth_of(known, result[bee], result[..bee])
+      worth_of(readings, other, result[..bee]) <= worth_of(readings, result[bee], result[..bee])
     }
   }
 
-  readings = read_patches(rolls, week)
   plan =
     share_out(week, favorite(readings), (flower, crowd) => readings[Int(flower)].promise(crowd))
   prove every bee in 0..plan.size {
@@ -173,6 +179,48 @@ pub fn advise(rolls: [Roll], week: Week) -> List<Flower> {
   }
 
   plan
+}
+
+// Two records that agree on the weeks so far get the same advice, whatever else is in them.
+pub proof fn only_observed_rolls_count(rolls: [Roll], others: [Roll], week: Week) {
+  require rolls.filter(roll => roll.week < week) == others.filter(roll => roll.week < week)
+  claim advise(rolls, week) == advise(others, week)
+
+  prove every flower: Flower {
+    rolls.filter(roll => roll.flower == flower and roll.week < week)
+      == others.filter(roll => roll.flower == flower and roll.week < week)
+  } by {
+    filter_by_week_first(rolls, flower, week)
+    filter_by_week_first(others, flower, week)
+  }
+
+  prove every flower: Flower {
+    read_patch(rolls, flower, week) == read_patch(others, flower, week)
+  }
+
+  prove read_patches(rolls, week) == read_patches(others, week)
+}
+
+proof fn filter_by_week_first(rolls: [Roll], flower: Flower, week: Week) {
+  claim rolls.filter(roll => roll.flower == flower and roll.week < week)
+    == rolls.filter(roll => roll.week < week).filter(roll => roll.flower == flower)
+}
+
+// While a patch stands empty, she sends no bee into a crowd that would take all of its average
+// roll.
+pub proof fn no_bee_is_wasted(rolls: [Roll], week: Week, bee: Int, empty: Flower) {
+  spec plan = advise(rolls, week)
+
+  require 0 <= bee < plan.size and not plan[..bee].has(empty)
+
+  spec readings = read_patches(rolls, week)
+  spec reading = readings[Int(plan[bee])]
+  spec crowd = plan[..bee].count(other => other == plan[bee])
+  claim if crowd > 0 and reading.trust > 0 { average(reading) - F64(crowd) > 0.0 }
+
+  prove worth_of(readings, empty, plan[..bee]) > 0.0
+  prove worth_of(readings, plan[bee], plan[..bee]) > 0.0
+  prove expected_nectar(reading, crowd) > 0.0
 }
 
 spec fn weighed(

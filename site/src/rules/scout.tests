@@ -35,6 +35,23 @@ test "knowing nothing, she sends each bee to a different patch" {
   expect Set.of(advise([], 0)).size == 5
 }
 
+test "when patches tie, she takes the first of them" {
+  expect advise([], 0) == [:moonclover, :emberpoppy, :duskbell, :sunspur, :blushwort]
+  rolls = rolled(:fenstar, 0, [6]) + rolled(:duskbell, 0, [6])
+  expect favorite(read_patches(rolls, 1)) == :duskbell
+}
+
+test "in a barren meadow, she crowds a patch only once all six have a bee" {
+  expect advise(poor_everywhere_but([], 8), 9)[..6] == Flower.all
+}
+
+test "she prefers the patch that's rising to the one that's fading, though their rolls are the same" {
+  fading = rolled(:moonclover, 0, [9]) + rolled(:moonclover, 1, [3])
+  rising = rolled(:fenstar, 0, [3]) + rolled(:fenstar, 1, [9])
+  plan = advise(fading + rising + poor_everywhere_but([:moonclover, :fenstar], 1), 2)
+  expect plan == [:fenstar, :fenstar, :fenstar, :fenstar, :moonclover]
+}
+
 test "she sends most bees to a rich patch, and one to a patch that's untried" {
   rolls = rolled(:sunspur, 0, [8]) + poor_everywhere_but([:sunspur, :fenstar], 0)
   expect advise(rolls, 1).sorted_by(flower => Int(flower))
