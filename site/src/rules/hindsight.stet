@@ -12,6 +12,8 @@ import ./scout
 pub const blooming_face = 4.0
 
 pub fn mean_face(meadow: Meadow, flower: Flower, week: Week) -> F64 {
+  claim (result < 4.0) == (meadow.die(flower, week).sum(face => Int(face)) < 24)
+
   mean_nectar(meadow, flower, week, 0)
 }
 
@@ -29,11 +31,40 @@ pub data Bloom { key flower: Flower, peak: Week, caught: List<Week>, missed: Lis
 
 pub fn Bloom.weeks(self) -> Int { @caught.size + @missed.size }
 
-pub fn blooms(ending: Ending) -> List<Bloom> { Flower.all.map(flower => bloom_of(ending, flower)) }
+spec fn is_told_truly(bloom: Bloom, ending: Ending) -> Bool {
+  every week: Week { is_week_told_truly(bloom, ending, week) }
+}
+
+// A week is in bloom if the die's six faces add up to 24 or more. It's missed if no bee rolled
+// there.
+spec fn is_week_told_truly(bloom: Bloom, ending: Ending, week: Week) -> Bool {
+  is_blooming = ending.meadow.die(bloom.flower, week).sum(face => Int(face)) >= 24
+  has_roll = any roll in ending.rolls { roll.flower == bloom.flower and roll.week == week }
+  bloom.caught.count(other => other == week) == (if is_blooming and has_roll { 1 } else { 0 })
+    and bloom.missed.count(other => other == week)
+      == (if is_blooming and not has_roll { 1 } else { 0 })
+}
+
+pub fn blooms(ending: Ending) -> List<Bloom> {
+  claim result.size == 6
+  claim every i in 0..6 {
+    Int(result[i].flower) == i and is_told_truly(result[i], ending)
+  }
+
+  Flower.all.map(flower => bloom_of(ending, flower))
+}
 
 fn bloom_of(ending: Ending, flower: Flower) -> Bloom {
+  claim result.flower == flower and is_told_truly(result, ending)
+
   var bloom = Bloom { flower, peak: 0, caught: [], missed: [] }
   for week in 0..week_count {
+    invariant every done: Week {
+      if done < week { is_week_told_truly(bloom, ending, done) }
+    }
+
+    invariant bloom.caught.all(done => done < week) and bloom.missed.all(done => done < week)
+
     face = mean_face(ending.meadow, flower, week)
     if face > mean_face(ending.meadow, flower, bloom.peak) { bloom.peak = week }
     if face < blooming_face { continue }
