@@ -21,8 +21,8 @@ pub fn diary_text(summer: Summer, plans: [Plan]) -> Text {
 }
 
 // Opens the page with these weeks already played.
-pub fn resume(summer: Summer, plans: [Plan]) -> BrowserTab {
-  tab = open_blank_tab()
+pub fn resume(summer: Summer, plans: [Plan], browser: Str = "tab") -> BrowserTab {
+  tab = open_blank_tab(browser: browser)
   tab.set_frame_rate(2)
   tab.store(:local, "diary", diary_text(summer, plans))
   tab.visit("/")
