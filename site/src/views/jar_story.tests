@@ -1,5 +1,9 @@
-import test_tabs { css }
-import ../player { opening, resume }
+import test_tabs { BrowserTab, TestColor, css, wait }
+import ../player { diary_text, opening, resume }
+import ../rules/calendar { workers_in }
+import ../rules/game { Game, Plan }
+import ../rules/meadow { Meadow, Summer }
+import ../rules/samples { plans_from }
 
 test "a jar lists the roll behind each of its drops" with test_tabs {
   set_time_limit(120s)
@@ -20,4 +24,139 @@ test "a jar lists the roll behind each of its drops" with test_tabs {
   ]
   tab.click("Put it back")
   expect tab.count(css("dialog")) == 0
+}
+
+// The rest of this file works the jars out from the record alone, with none of honey.stet. A jar is
+// a list of rolls, with one for each of its drops.
+fn jars_by_hand(summer: Summer, plans: [Plan]) -> List<List<Roll>> {
+  var jars = List<List<Roll>>()
+  for roll in Game.replay(summer, plans).rolls {
+    for _ in roll.crowd..roll.face {
+      if jars.all(drops => drops.size == 30) { jars.push([]) }
+      jars[jars.size - 1].push(roll)
+    }
+  }
+
+  jars
+}
+
+fn shares_by_hand(drops: [Roll]) -> List<(Flower, Int)> {
+  Flower.all
+    .map(flower => (flower, drops.count(drop => drop.flower == flower)))
+    .filter(((_, count)) => count > 0)
+    .sorted_by(((_, count)) => -count)
+}
+
+fn rows_by_hand(drops: [Roll]) -> List<Text> {
+  var rows = List<Text>()
+  for roll in Set.of(drops) {
+    (here, load) = (drops.count(drop => drop == roll), roll.face - roll.crowd)
+    var row = "{roll.week + 1} {roll.flower.title} {roll.face}"
+    if roll.crowd > 0 { row.add(" −{roll.crowd}") }
+    row.add(if here < load { " {here} of {load}" } else { " {here}" })
+    rows.push(row)
+  }
+
+  rows
+}
+
+fn mix_by_hand(drops: [Roll], level: fn(Flower) -> Int) -> Int {
+  (F64(drops.sum(drop => level(drop.flower))) / F64(drops.size)).round().to_int_clamped(0, 255)
+}
+
+// A jar is drawn in a box of 68 units by 92, and each drop is 2.2 units deep.
+fn expect_picture(tab: BrowserTab, glass: Str, drops: [Roll]) {
+  box = tab.bounding_box(glass)
+  (middle, floor, unit) =
+    (box.width / 2.0, box.height * 0.98, min(box.width / 68.0, box.height / 92.0))
+  expect tab.color_at(glass, middle, floor - 1.5 * unit) == TestColor {
+    r: mix_by_hand(drops, flower => flower.honey.red),
+    g: mix_by_hand(drops, flower => flower.honey.green),
+    b: mix_by_hand(drops, flower => flower.honey.blue),
+    a: 255,
+  }
+
+  // The level is read beside the label. Empty glass has far more blue than any honey.
+  (side, surface) = (middle + 19.0 * unit, floor - 2.2 * unit * F64(drops.size))
+  expect tab.color_at(glass, side, surface + 1.1 * unit).b < 130
+  if drops.size < 30 {
+    expect tab.color_at(glass, side, surface - 1.1 * unit).b > 200
+  }
+}
+
+// Reads a jar on the shelf, and then takes it down and reads its story.
+fn expect_jar(tab: BrowserTab, number: Int, drops: [Roll]) {
+  shares = shares_by_hand(drops)
+  (leader, most) = shares[0]
+  rate = if most >= 24 { 4 } else if most >= 16 { 3 } else { 2 }
+  name = ["Wildflower honey", "Mostly {leader.title}", "Prize {leader.title}"][rate - 2]
+  price = drops.size * rate
+
+  expect_picture(tab, css("#shelf button:nth-of-type({number}) canvas"), drops)
+  tab.click("Jar {number}: {name}, {price} coins")
+  wait(1s)
+  expect_picture(tab, css("dialog canvas"), drops)
+  expect tab.texts(css("dialog :is(h2, p)"))
+    == [name, "{drops.size.with_noun("drop", "drops")} at {rate} coins: {price} coins"]
+  expect tab.texts(css("dialog li")) == shares.map(((flower, count)) => "{flower.title} {count}")
+  expect tab.texts(css("dialog tbody tr")) == rows_by_hand(drops)
+  for (flower, count) in shares {
+    honey = "rgb({flower.honey.red}, {flower.honey.green}, {flower.honey.blue})"
+    expect tab.count(css("dialog .cells [style*='{honey}']")) == count
+  }
+
+  tab.click("Put it back")
+}
+
+fn expect_shelf(summer: Summer, plans: [Plan]) {
+  jars = jars_by_hand(summer, plans)
+  tab = resume(summer, plans)
+  tab.set_reduced_motion(true)
+  wait(1s)
+  expect tab.count(css("#shelf button")) == jars.size
+  for i, drops in jars { expect_jar(tab, i + 1, drops) }
+}
+
+test "a jar of thirty rolls lists them all, and so does a jar of one drop" with test_tabs {
+  set_time_limit(120s)
+  plans = List.filled_by(20, week => {
+    faded = Flower.all.filter(flower => Meadow(43).die(flower, week).all(face => face <= 1))
+    List.filled_by(workers_in(week), bee => faded[bee % faded.size])
+  })
+
+  expect jars_by_hand(43, plans).map(drops => rows_by_hand(drops).size) == [30, 30, 1]
+  expect_shelf(43, plans)
+}
+
+test "every jar of a summer has the color, the level, the price and the rows of its own drops"
+    with test_tabs {
+  set_time_limit(120s)
+  plans = plans_from([:duskbell, :duskbell, :duskbell, :fenstar, :fenstar, :emberpoppy])[..13]
+    + plans_from([:sunspur])[13..]
+
+  // This shelf has all three grades, and an unfinished jar.
+  jars = jars_by_hand(110, plans)
+  leads = jars[..jars.size - 1].map(drops => shares_by_hand(drops)[0].1)
+  expect leads.any(most => most < 16)
+    and leads.any(most => 16 <= most < 24)
+    and leads.any(most => most >= 24)
+  expect jars[jars.size - 1].size < 30
+  expect_shelf(110, plans)
+}
+
+test "when another tab changes the summer, the jars are painted again and an open story is closed"
+    with test_tabs {
+  set_time_limit(120s)
+  tab = resume(7, opening)
+  tab.set_reduced_motion(true)
+  tab.click("Jar 1: Prize Moonclover, 120 coins")
+  expect tab.count(css("dialog")) == 1
+
+  plans = plans_from(Flower.all)[..12]
+  tab.store(:local, "diary", diary_text(574, plans))
+  wait(1s)
+  expect tab.count(css("dialog")) == 0
+  jars = jars_by_hand(574, plans)
+  expect_picture(tab, css("#open-jar canvas"), jars[jars.size - 1])
+  expect_jar(tab, 1, jars[0])
 }
