@@ -73,9 +73,9 @@ pub fn follow_scout() {
 pub fn send_bees() {
   if not @is_ready { return }
 
-  diary.record_week(@plan)
+  is_recorded = diary.record_week(@plan)
   set_plan([])
-  if not prefers_stillness() { show_week() }
+  if is_recorded and not prefers_stillness() { show_week() }
 }
 
 action show_week() {

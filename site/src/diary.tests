@@ -1,0 +1,30 @@
+import test_tabs { css, open_tab, wait }
+import ./player { diary_text, opening, play, resume }
+
+test "a newcomer's first week is saved with its summer, so a reload meets the same dice"
+    with test_tabs {
+  set_time_limit(120s)
+  tab = open_tab("/")
+  tab.set_frame_rate(2)
+  play(tab, opening[0])
+  wait(4s)
+  shown = tab.screen()
+  tab.reload()
+  expect tab.is_visible("Week 2") and tab.screen() == shown
+}
+
+// A tab that's frozen, or in the back/forward cache, doesn't hear what another tab saves.
+test "a tab that has fallen behind catches up, and doesn't play a recorded week again"
+    with test_tabs {
+  set_time_limit(120s)
+  tab = resume(7, [])
+  newer = diary_text(each(7, 8), opening)
+  tab.store(:local, "diary", newer, is_heard: false)
+  play(tab, opening[1])
+  expect tab.stored(:local, "diary") == newer
+  expect tab.texts(css("#date, .party")) == ["Week 4 of 20 · May"]
+
+  play(tab, opening[1])
+  wait(3s)
+  expect tab.is_visible("Week 5")
+}
