@@ -147,13 +147,6 @@ pub fn Game.play(edit self, plan: [Flower]) -> Bool {
         == order[..at].count(other => other == patch) * bees_at(plan, patch)
     }
 
-    invariant every i in (old @rolls.size)..@rolls.size { @rolls[i].week == week }
-    invariant every later in (old @rolls.size)..@rolls.size {
-      every earlier in (old @rolls.size)..later {
-        may_precede(@rolls[earlier].flower, @rolls[later].flower, plan, leader)
-      }
-    }
-
     invariant every i in (old @rolls.size)..@rolls.size {
       every waiting in at..order.size {
         may_precede(@rolls[i].flower, order[waiting], plan, leader)

@@ -31,7 +31,7 @@ pub proof fn older_rolls_count_for_less(older: Week, newer: Week, weeks_played: 
   claim if newer == older + 1 { trust(newer, weeks_played) == 2 * trust(older, weeks_played) }
 }
 
-// What the scout knows of one patch. No other file can make one up, or change one.
+// What the scout knows of one patch. Only `read_patch` makes one, and nothing changes it.
 pub type Reading {
   pub readonly key flower: Flower,
   trust: Int,
@@ -191,7 +191,7 @@ pub proof fn only_observed_rolls_count(rolls: [Roll], others: [Roll], week: Week
       == others.filter(roll => roll.flower == flower and roll.week < week)
   } by {
     filter_by_week_first(rolls, flower, week)
-    filter_by_week_first(others, flower, week)
+    filter_by_week_first(others, flower, week)  // So both sides filter the same list.
   }
 
   prove every flower: Flower {
