@@ -64,6 +64,12 @@ test "she gives a barren patch another try only once the news is old" {
   expect advise(rolled(:fenstar, 4, [0]) + others, 10).has(:fenstar)
 }
 
+test "rolls from May don't outweigh last week's in August" {
+  rolls = rolled(:moonclover, 0, [8, 8]) + rolled(:sunspur, 11, [8, 7, 7, 8, 8, 3, 3])
+  expect favorite(read_patches(rolls, 12)) == :sunspur
+  expect advise(rolls, 12).count(flower => flower == :moonclover) <= 1
+}
+
 test "rolls that haven't been seen yet make no difference" (rolls: List<Roll>, week: Week) {
   expect advise(rolls, week) == advise(rolls.filter(roll => roll.week < week), week)
 }
