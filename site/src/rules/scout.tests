@@ -1,3 +1,5 @@
+import ./rolls { Crowd }
+
 fn rolled(flower: Flower, week: Week, faces: [Int]) -> List<Roll> {
   List.filled_by(faces.size, crowd => Roll { week, flower, crowd, face: faces[crowd] })
 }
@@ -68,6 +70,33 @@ test "rolls from May don't outweigh last week's in August" {
   rolls = rolled(:moonclover, 0, [8, 8]) + rolled(:sunspur, 11, [8, 7, 7, 8, 8, 3, 3])
   expect favorite(read_patches(rolls, 12)) == :sunspur
   expect advise(rolls, 12).count(flower => flower == :moonclover) <= 1
+}
+
+// A party whose last bee has `crowd` ahead of her. Any faces beyond hers aren't used.
+data Party { flower: Flower, week: Week, crowd: Crowd, faces: [Face; 7] }
+
+type LateWeek = Int where 8 <= it < 20
+type GoodFace = Int where 5 <= it <= 9
+
+// No bloom stays near its peak for eight weeks.
+test "however good, news from eight weeks ago draws no crowd away from a good roll last week" (
+  parties: List<Party>,
+  now: LateWeek,
+  blooming: Flower,
+  face: GoodFace,
+) {
+  var record = Map<(Flower, Int), List<Roll>>()
+  for party in parties {
+    week = party.week % (now - 7)
+    record[(party.flower, week)] =
+      rolled(party.flower, week, party.faces[..=party.crowd].map(seen => Int(seen)))
+  }
+
+  old_news = record.values().flat_map(rolls => rolls).filter(roll => roll.flower != blooming)
+  rolls = old_news + rolled(blooming, now - 1, [face])
+  plan = advise(rolls, now)
+  expect favorite(read_patches(rolls, now)) == blooming and plan.has(blooming)
+  expect plan.all(flower => flower == blooming or plan.count(other => other == flower) == 1)
 }
 
 test "rolls that haven't been seen yet make no difference" (rolls: List<Roll>, week: Week) {
