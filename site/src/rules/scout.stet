@@ -101,19 +101,28 @@ fn Reading.hope(self) -> F64 {
   (F64(@trusted_faces) + F64(hoped_face * trust_in_hope)) / (F64(@trust) + F64(trust_in_hope))
 }
 
-// The patch with the highest estimate, if any has been tried.
+// The face that she'll stake a crowd on. An estimate stays the same however old its rolls are, but
+// a bloom doesn't last. So once they count for less than one fresh roll, this fades as they do.
+fn Reading.safe_bet(self) -> F64 {
+  claim identical(result, discounted(self))
+
+  estimate = @estimate() else return guessed_face
+  min(estimate, F64(@trusted_faces) / F64(full_trust))
+}
+
+// The tried patch with the highest safe bet, if there is one.
 pub fn favorite(readings: [Reading]) -> Flower? {
   claim (result is none) == every reading in readings { reading.trust == 0 }
   claim if result is some(flower) {
     any best in readings {
       best.flower == flower
         and best.trust > 0
-        and every other in readings { other.trust == 0 or average(other) <= average(best) }
+        and every other in readings { other.trust == 0 or discounted(other) <= discounted(best) }
     }
   }
 
   tried = readings.filter(reading => reading.trust > 0)
-  tried.max_by(reading => reading.estimate() else 0.0)?.flower
+  tried.max_by(reading => reading.safe_bet())?.flower
 }
 
 // The nectar that the scout looks for from one more bee, at a patch that has `crowd` already.
@@ -121,11 +130,17 @@ fn Reading.promise(self, crowd: Size) -> F64 {
   claim identical(result, expected_nectar(self, crowd))
   claim never panics
 
-  face = if crowd == 0 { @hope() } else { @estimate() else guessed_face }
+  face = if crowd == 0 { @hope() } else { @safe_bet() }
   face - F64(crowd)
 }
 
 // The spec functions spell out their numbers, so that a slip in a constant can't change them too.
+spec fn discounted(reading: Reading) -> F64 {
+  one_week_old = 1_048_576
+  if reading.trust == 0 { return 2.0 }
+  min(average(reading), F64(reading.trusted_faces) / F64(one_week_old))
+}
+
 spec fn expected_nectar(reading: Reading, crowd: Size) -> F64 {
   claim result.is_finite()
 
@@ -135,7 +150,7 @@ spec fn expected_nectar(reading: Reading, crowd: Size) -> F64 {
       / (F64(reading.trust) + F64(three_weeks_old))
   }
 
-  (if reading.trust == 0 { 2.0 } else { average(reading) }) - F64(crowd)
+  discounted(reading) - F64(crowd)
 }
 
 // What the next bee is worth at a patch, once the bees of `sent` have gone.
