@@ -21,6 +21,7 @@ const loyalty = 1.5
 // How much a roll counts for after `weeks_played` weeks. One that hasn't happened yet has no say.
 pub fn trust(rolled: Week, weeks_played: Int) -> Int {
   require 0 <= weeks_played <= week_count
+  claim if rolled == weeks_played - 1 { result == 1_048_576 }
 
   if rolled < weeks_played { full_trust >> (weeks_played - rolled - 1) } else { 0 }
 }
@@ -29,6 +30,11 @@ pub proof fn older_rolls_count_for_less(older: Week, newer: Week, weeks_played: 
   require older < newer < weeks_played <= week_count
   claim 0 < trust(older, weeks_played) < trust(newer, weeks_played)
   claim if newer == older + 1 { trust(newer, weeks_played) == 2 * trust(older, weeks_played) }
+}
+
+pub proof fn trust_halves_each_week(rolled: Week, weeks_played: Int) {
+  require rolled < weeks_played < week_count
+  claim trust(rolled, weeks_played) == 2 * trust(rolled, weeks_played + 1)
 }
 
 // What the scout knows of one patch. Only `read_patch` makes one, and nothing changes it.
