@@ -28,3 +28,18 @@ test "a tab that has fallen behind catches up, and doesn't play a recorded week 
   wait(3s)
   expect tab.is_visible("Week 5")
 }
+
+test "a tab that has fallen behind doesn't clear a game that it never showed" with test_tabs {
+  set_time_limit(120s)
+  tab = resume(7, [])
+  tab.store(:local, "diary", diary_text(7, opening), is_heard: false)
+  tab.click("New summer")
+  tab.type(css("dialog input"), "12")
+  tab.click("Begin")
+  expect tab.stored(:local, "diary") == diary_text(7, opening)
+  expect tab.is_visible("This clears the shelf from summer no. 7.")
+  expect tab.is_visible("The game has moved on in another tab, so nothing was cleared.")
+
+  tab.click("Begin")
+  expect tab.stored(:local, "diary") == diary_text(12, []) and tab.count(css("dialog")) == 0
+}
