@@ -2,6 +2,7 @@
 import widgets/shortcuts
 import widgets/toasts
 import widgets/tooltips
+import ./diary
 import ./keys
 import ./session
 import ./views/bloom_chart { BloomChart }
@@ -13,6 +14,9 @@ import ./views/open_jar { OpenJar }
 import ./views/scout_panel { ScoutPanel }
 import ./views/shelf { Shelf }
 import ./views/takings { Takings }
+
+// A tab may have missed another's saves, so every save goes through the function that looks first.
+claim never uses Storage.set except [diary.record_week]
 
 view Page() {
   var listener = shortcuts.Listener()
