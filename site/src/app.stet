@@ -16,7 +16,7 @@ import ./views/shelf { Shelf }
 import ./views/takings { Takings }
 
 // A tab may have missed another's saves, so every save goes through the function that looks first.
-claim never uses Storage.set except [diary.record_week]
+claim never uses Storage.set except [diary.save]
 
 view Page() {
   var listener = shortcuts.Listener()

@@ -1,5 +1,5 @@
 import test_tabs { css, open_tab, wait }
-import ./player { opening, place, play, resume }
+import ./player { diary_text, opening, place, play, resume }
 import ./rules/samples { plans_from }
 
 with test_tabs
@@ -135,6 +135,19 @@ test "the game goes on when nothing can be saved" {
   for plan in opening { play(tab, plan) }
   wait(3s)
   expect tab.texts(css("#coins")) == ["216 coins"]
+}
+
+test "a new summer can be begun when nothing can be saved, and is saved once there's room" {
+  set_time_limit(120s)
+  tab = resume(7, opening)
+  tab.set_storage_full(true)
+  tab.click("New summer")
+  tab.type(css("dialog input"), "12")
+  tab.click("Begin")
+  expect tab.is_visible("Week 1")
+  tab.set_storage_full(false)
+  play(tab, opening[0])
+  expect tab.stored(:local, "diary") == diary_text(12, opening[..1])
 }
 
 test "the page fits a phone at the start, in the middle and at the end" {

@@ -24,16 +24,19 @@ pub fn before_latest_week() -> Game {
 
 pub fn random_summer() -> Summer { 1 + Random.below(99_999) }
 
-pub fn begin(summer: Summer) { @slot.set(Diary { summer }) }
+pub fn begin(summer: Summer) -> Bool { save(Diary { summer }) }
+
+pub fn record_week(plan: Plan) -> Bool {
+  save(Diary { summer: @slot.value.summer, plans: @played_plans + [plan] })
+}
 
 // A tab that was frozen may have missed another's saves. Then this returns false, and the game
 // catches up with what was saved.
-pub fn record_week(plan: Plan) -> Bool {
+fn save(wanted: Diary) -> Bool {
   shown = copy @slot.value
-  longer = Diary { summer: shown.summer, plans: @played_plans + [plan] }
   @slot.change(saved => {
     if saved != shown { return false }
-    saved = longer
+    saved = wanted
     true
   })
 }

@@ -35,9 +35,11 @@ pub live bees_out = if @is_rolling { diary.latest_plan } else { @plan }
 pub live idle_bees = @workers - @plan.size
 pub live is_ready = @idle_bees == 0 and not @plan.is_empty()
 
-pub fn begin(summer: Summer) {
-  diary.begin(summer)
+// Returns false, and catches up instead, if another tab has saved a game that this one hasn't shown.
+pub fn begin(summer: Summer) -> Bool {
+  has_begun = diary.begin(summer)
   set_plan([])
+  has_begun
 }
 
 pub fn prefers_stillness() -> Bool { Window.matches_media("(prefers-reduced-motion: reduce)") }

@@ -20,11 +20,8 @@ task follow_link {
     return
   }
 
-  if session.game.weeks_played == 0 {
-    session.begin(summer)
-  } else if summer != session.game.summer() {
-    @proposed = summer
-  }
+  if session.game.weeks_played == 0 and session.begin(summer) { return }
+  if summer != session.game.summer() { @proposed = summer }
 }
 
 pub action copy_link() {
@@ -46,8 +43,11 @@ view Chooser(suggestion: Summer) {
   var choice: Summer? = suggestion
 
   fn begin() {
-    session.begin(@choice else return)
-    @proposed = none
+    if session.begin(@choice else return) {
+      @proposed = none
+    } else {
+      toasts.show("The game has moved on in another tab, so nothing was cleared.")
+    }
   }
 
   <dialog.Dialog aria-label="A new summer" on.close={@proposed = none}>
