@@ -32,3 +32,10 @@ test "the keys can't play a twenty-first week" {
   for key in ["a", "s", "f", "s", "1", "s"] { tab.press(key) }
   expect tab.stored(:local, "diary") == saved and tab.is_visible("Summer’s end")
 }
+
+test "in the first week there's nothing to repeat, so A leaves the bees where they are" {
+  set_time_limit(120s)
+  tab = resume(7, [])
+  for key in ["1", "1", "2", "a"] { tab.press(key) }
+  expect tab.texts(css(".party")) == ["2", "1"]
+}
