@@ -1,5 +1,5 @@
-import test_tabs { css, wait }
-import ./player { opening, resume }
+import test_tabs { BrowserTab, css, wait }
+import ./player { diary_text, opening, resume }
 import ./rules/samples { plans_from }
 
 with test_tabs
@@ -38,4 +38,28 @@ test "in the first week there's nothing to repeat, so A leaves the bees where th
   tab = resume(7, [])
   for key in ["1", "1", "2", "a"] { tab.press(key) }
   expect tab.texts(css(".party")) == ["2", "1"]
+}
+
+// Each patch's bees, and then the save.
+fn outcome(tab: BrowserTab) -> (List<List<Text>>, Text?) {
+  (Flower.all.map(flower => tab.texts(css("#{flower.name} .party"))), tab.stored(:local, "diary"))
+}
+
+test "a key does just what its button does, which is nothing while that's disabled" {
+  set_time_limit(240s)
+  (weeks, typed) = (each(0, 3), each("66", "12345", "12345s"))
+  tabs = ["keyboard", "mouse"].map(browser => resume(7, [], browser: browser))
+  for (key, button) in [
+    ("a", "Same again"), ("c", "Clear"), ("f", "Follow her advice"), ("s", "Send the bees"),
+  ] {
+    for tab in tabs {
+      tab.store(:local, "diary", diary_text(8, []))
+      tab.store(:local, "diary", diary_text(7, opening[..weeks]))
+      for letter in typed.chars { tab.press("{letter}") }
+    }
+
+    tabs[0].press(key)
+    if tabs[1].is_enabled(button) { tabs[1].click(button) }
+    expect outcome(tabs[0]) == outcome(tabs[1])
+  }
 }
