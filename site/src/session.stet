@@ -31,6 +31,7 @@ pub live coins = earnings(@poured)
 pub live workers = @game.week().map(week => workers_in(week)) else 0
 pub live advice: Plan = @game.week().map(week => scout.advise(@game.rolls, week)) else []
 pub live can_plan = @workers > 0 and not @is_rolling
+pub live can_repeat = not diary.latest_plan.is_empty()
 pub live bees_out = if @is_rolling { diary.latest_plan } else { @plan }
 pub live idle_bees = @workers - @plan.size
 pub live is_ready = @idle_bees == 0 and not @plan.is_empty()
@@ -65,7 +66,9 @@ pub fn recall_bee(flower: Flower) {
   _ = @plan.remove(at)
 }
 
-pub fn repeat_last_week() { set_plan(diary.latest_plan) }
+pub fn repeat_last_week() {
+  if @can_repeat { set_plan(diary.latest_plan) }
+}
 
 // While the dice are rolling, the advice on show is still last week's.
 pub fn follow_scout() {

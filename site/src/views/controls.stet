@@ -4,7 +4,7 @@ import ../session
 pub view Controls() {
   <div class="controls">
     <p role="status">{prompt()}</p>
-    <button disabled={session.game.weeks_played == 0} on.click={session.repeat_last_week()}>
+    <button disabled={not session.can_repeat} on.click={session.repeat_last_week()}>
       "Same again"
     </button>
     <button disabled={session.plan.is_empty()} on.click={session.set_plan([])}>"Clear"</button>
