@@ -1,5 +1,5 @@
 import test_tabs { TestColor, css, wait }
-import ../player { opening, resume }
+import ../player { diary_text, opening, play, resume }
 
 with test_tabs
 
@@ -20,4 +20,15 @@ test "the honey on the canvas is exactly the mix of its drops" {
   // (18 × 228 + 11 × 126 + 170) / 30, which is 188.7.
   expect tab.color_at(css("#shelf button:nth-of-type(2) canvas"), 31.0, 32.0)
     == TestColor { r: 248, g: 189, b: 119, a: 255 }
+}
+
+test "a jar that was cleared away in another tab doesn't open by itself later" {
+  set_time_limit(120s)
+  tab = resume(7, opening)
+  tab.click("Jar 1: Prize Moonclover, 120 coins")
+  expect tab.count(css("dialog")) == 1
+  tab.store(:local, "diary", diary_text(7, []))
+  for plan in opening[..2] { play(tab, plan) }
+  wait(3s)
+  expect tab.count(css("#shelf button")) == 1 and tab.count(css("dialog")) == 0
 }
