@@ -10,6 +10,13 @@ pub view Shelf() {
   // The last jar of the summer is sealed however little it holds.
   live jars = fill_jars(session.poured).filter(jar => jar.is_full() or session.is_over)
 
+  // The jar may have gone, if a new summer was begun in another tab.
+  task forget_cleared_jar {
+    restart on @jars
+
+    if @taken_down is some(jar) and not @jars.has(jar) { @taken_down = none }
+  }
+
   <section id="shelf" aria-label="The shelf" class.is-grand={session.is_over}>
     if @jars.is_empty() { <p>"Your honey will stand here, a jar at a time."</p> }
     for i, jar in @jars key i {
@@ -25,7 +32,7 @@ pub view Shelf() {
     }
   </section>
 
-  // The jar may have gone, if a new summer was begun in another tab.
+  // This can be drawn before that task has run, and a jar that's gone has no rolls to list.
   if @taken_down is some(jar) and @jars.has(jar) {
     <JarStory jar={jar} rolls={session.game.rolls} on.close={@taken_down = none}/>
   }
