@@ -26,6 +26,24 @@ test "a jar lists the roll behind each of its drops" with test_tabs {
   expect tab.count(css("dialog")) == 0
 }
 
+test "a long story opens at its top, with the jar in view" with test_tabs {
+  set_time_limit(120s)
+  tab = resume(7, opening[..1] + plans_from([:sunspur])[1..12])
+  tab.resize(1280, 640)
+  tab.click("Jar 2: Prize Sunspur, 120 coins")
+  wait(1s)
+  expect tab.bounding_box(css("dialog .glass")).y >= tab.bounding_box(css("dialog")).y
+}
+
+test "the column of drops isn't cut off on a phone" with test_tabs {
+  set_time_limit(120s)
+  tab = resume(7, opening)
+  tab.resize(360, 740)
+  tab.click("Jar 1: Prize Moonclover, 120 coins")
+  wait(1s)
+  expect not tab.overflows_horizontally(css("dialog div"))
+}
+
 // The rest of this file works the jars out from the record alone, with none of honey.stet. A jar is
 // a list of rolls, with one for each of its drops.
 fn jars_by_hand(summer: Summer, plans: [Plan]) -> List<List<Roll>> {
