@@ -157,6 +157,22 @@ test "the page fits a phone at the start, in the middle and at the end" {
   expect not tab.overflows_horizontally(css("html"))
 }
 
+// The first jar has a long story, with the longest name in it and a load that's split.
+test "every dialog opens with its title in view, and nothing cut off at the side" {
+  set_time_limit(120s)
+  (width, height) = each((320, 568), (360, 740), (740, 360), (1280, 640))
+  tab = resume(7, plans_from([:emberpoppy, :sunspur])[..12])
+  tab.resize(width, height)
+  for opener in ["How to play", "New summer", css("#shelf button:first-of-type")] {
+    tab.click(opener)
+    wait(1s)
+    (frame, title) = (tab.bounding_box(css("dialog")), tab.bounding_box(css("dialog h2")))
+    expect 0.0 <= frame.y <= title.y and title.y + title.height <= F64(height)
+    expect not tab.overflows_horizontally(css("dialog, dialog div"))
+    tab.press("escape")
+  }
+}
+
 test "nothing that's done at random breaks the page" {
   set_time_limit(120s)
   tab = resume(7, plans_from([:duskbell, :sunspur])[..each(0, 19)])
