@@ -157,7 +157,7 @@ test "the page fits a phone at the start, in the middle and at the end" {
   expect not tab.overflows_horizontally(css("html"))
 }
 
-// The first jar has a long story, with the longest name in it and a load that's split.
+// The first jar has seventeen rolls, and the flower with the widest name.
 test "every dialog opens with its title in view, and nothing cut off at the side" {
   set_time_limit(120s)
   (width, height) = each((320, 568), (360, 740), (740, 360), (1280, 640))

@@ -40,11 +40,11 @@ pub view JarStory(jar: Jar, rolls: List<Roll>, on.close) {
   live ledger =
     data_table.table(sources(jar, rolls), source => "{source.roll}", @columns, query: whole_jar)
 
-  <dialog.Dialog aria-label={name_of(jar)} on.close={on.close()}>
+  <dialog.Dialog class="story" aria-label={name_of(jar)} on.close={on.close()}>
     <div class="summary">
       <JarPicture class="glass" jar={jar}/>
       <div>
-        <h2>{name_of(jar)}</h2>
+        <h2 tabindex="-1" autofocus>{name_of(jar)}</h2>
         <p>
           "{jar.drops.size.with_noun("drop", "drops")} at {jar.grade().coins_a_drop} coins: "
           <b>"{jar.price()} coins"</b>
@@ -61,6 +61,6 @@ pub view JarStory(jar: Jar, rolls: List<Roll>, on.close) {
         }
       }
     </data_table.Table>
-    <footer><button autofocus on.click={on.close()}>"Put it back"</button></footer>
+    <footer><button on.click={on.close()}>"Put it back"</button></footer>
   </dialog.Dialog>
 }
