@@ -36,7 +36,8 @@ pub live bees_out = if @is_rolling { diary.latest_plan } else { @plan }
 pub live idle_bees = @workers - @plan.size
 pub live is_ready = @idle_bees == 0 and not @plan.is_empty()
 
-// Returns false, and catches up instead, if another tab has saved a game that this one hasn't shown.
+// Returns false, and catches up instead, if another tab has saved a game that this one hasn't
+// shown.
 pub fn begin(summer: Summer) -> Bool {
   has_begun = diary.begin(summer)
   set_plan([])
