@@ -1,8 +1,10 @@
 // Plans and jars for the tests.
 import ./calendar { week_count, workers_in }
 import ./flowers { Flower }
-import ./game { Plan }
+import ./game { Game, Plan }
 import ./honey { Drop, Jar }
+import ./meadow { Summer }
+import ./scout
 
 // A whole summer's plans, which take their flowers from `choices` in turn, over and over.
 pub fn plans_from(choices: [Flower]) -> List<Plan> {
@@ -12,6 +14,13 @@ pub fn plans_from(choices: [Flower]) -> List<Plan> {
     next += workers_in(week)
   }
 
+  plans
+}
+
+// The plans of a keeper who follows the scout's advice all summer.
+pub fn scouts_plans(summer: Summer) -> List<Plan> {
+  var plans = List<Plan>()
+  for week in 0..week_count { plans.push(scout.advise(Game.replay(summer, plans).rolls, week)) }
   plans
 }
 

@@ -3,7 +3,7 @@ import ../player { diary_text, opening, resume }
 import ../rules/calendar { workers_in }
 import ../rules/game { Game, Plan }
 import ../rules/meadow { Meadow, Summer }
-import ../rules/samples { plans_from }
+import ../rules/samples { plans_from, scouts_plans }
 
 test "a jar lists the roll behind each of its drops" with test_tabs {
   set_time_limit(120s)
@@ -24,6 +24,38 @@ test "a jar lists the roll behind each of its drops" with test_tabs {
   ]
   tab.click("Put it back")
   expect tab.count(css("dialog")) == 0
+}
+
+const shortfall = "It takes 16 drops from one flower to pay extra."
+
+test "a small last jar is named for its flower, and says why it paid no extra" with test_tabs {
+  set_time_limit(120s)
+  cases: List<(Summer, Text, Int, List<Text>)> = [
+    (7, "Plain Emberpoppy", 20, ["10 drops at 2 coins: 20 coins", shortfall, "Emberpoppy 10"]),
+    (
+      28,
+      "Plain Duskbell",
+      32,
+      ["16 drops at 2 coins: 32 coins", shortfall, "Duskbell 15", "Fenstar 1"],
+    ),
+    (30, "Mostly Blushwort", 48, ["16 drops at 3 coins: 48 coins", "Blushwort 16"]),
+    (
+      37,
+      "Plain Blushwort",
+      18,
+      ["9 drops at 2 coins: 18 coins", shortfall, "Blushwort 5", "Moonclover 4"],
+    ),
+    (46, "Wildflower honey", 4, ["2 drops at 2 coins: 4 coins", "Moonclover 1", "Fenstar 1"]),
+  ]
+  (summer, name, price, lines) = cases[each(0..5)]
+  tab = resume(summer, scouts_plans(summer))
+  jar = css("#shelf button:last-of-type")
+  expect tab.name_of(jar) == "Jar {tab.count(css("#shelf button"))}: {name}, {price} coins"
+  expect tab.attribute(jar, "data-tip") == name
+
+  tab.click(jar)
+  expect tab.name_of(css("dialog")) == name and tab.texts(css("dialog h2")) == [name]
+  expect tab.texts(css("dialog :is(p, li)")) == lines
 }
 
 test "a long story opens at its top, with the jar in view" with test_tabs {
