@@ -1,4 +1,4 @@
-// Jars of honey: what's in each, what color that makes, and what it sells for.
+// Jars of honey: what's in each, what it's called, what color it is, and what it sells for.
 import ./flowers { Channel, Color, Flower }
 
 pub const jar_size = 30
@@ -104,6 +104,22 @@ pub fn Jar.grade(self) -> Grade {
 
 fn Jar.reaches(self, grade: Grade) -> Bool {
   Flower.all.any(flower => @drops_of(flower) >= grade.least_drops)
+}
+
+pub fn Jar.name(self) -> Text {
+  require @drops.size <= jar_size
+
+  // A jar is named for a flower just when that flower has more than half of its drops.
+  claim every flower: Flower {
+    result.ends_with(flower.title) == (2 * share_of(self, flower) > @drops.size)
+  }
+
+  leader = @leader() else return "Empty jar"
+  match @grade() {
+    :prize => "Prize {leader.title}"
+    :varietal => "Mostly {leader.title}"
+    :blend => "Wildflower honey"
+  }
 }
 
 pub fn Jar.price(self) -> Int {

@@ -20,7 +20,10 @@ pub fn plans_from(choices: [Flower]) -> List<Plan> {
 // The plans of a keeper who follows the scout's advice all summer.
 pub fn scouts_plans(summer: Summer) -> List<Plan> {
   var plans = List<Plan>()
-  for week in 0..week_count { plans.push(scout.advise(Game.replay(summer, plans).rolls, week)) }
+  for week in 0..week_count {
+    plans.push(scout.advise(Game.replay(summer, plans).rolls, week))
+  }
+
   plans
 }
 

@@ -1,17 +1,8 @@
-// One jar: its picture, its name and what it's made of.
+// One jar: its picture, and what it's made of.
 import ../paint/jars { paint_jar }
 import ../rules/honey { Jar, jar_size }
 import ./picture { Picture }
 import ./swatch { FlowerName }
-
-pub fn name_of(jar: Jar) -> Text {
-  leader = jar.leader() else return "Empty jar"
-  match jar.grade() {
-    :prize => "Prize {leader.title}"
-    :varietal => "Mostly {leader.title}"
-    :blend => "Wildflower honey"
-  }
-}
 
 pub view JarPicture(jar: Jar, is_sealed: Bool = true, ...canvas) {
   <Picture

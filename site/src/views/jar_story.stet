@@ -5,7 +5,7 @@ import widgets/dialog
 import ../rules/flowers { Flower }
 import ../rules/honey { Jar, jar_size }
 import ../rules/rolls { Roll }
-import ./jar { JarPicture, Recipe, name_of }
+import ./jar { JarPicture, Recipe }
 import ./swatch { FlowerName }
 
 // Even a jar with a roll for every drop fits on one page.
@@ -40,11 +40,11 @@ pub view JarStory(jar: Jar, rolls: List<Roll>, on.close) {
   live ledger =
     data_table.table(sources(jar, rolls), source => "{source.roll}", @columns, query: whole_jar)
 
-  <dialog.Dialog class="story" aria-label={name_of(jar)} on.close={on.close()}>
+  <dialog.Dialog class="story" aria-label={jar.name()} on.close={on.close()}>
     <div class="summary">
       <JarPicture class="glass" jar={jar}/>
       <div>
-        <h2 tabindex="-1" autofocus>{name_of(jar)}</h2>
+        <h2 tabindex="-1" autofocus>{jar.name()}</h2>
         <p>
           "{jar.drops.size.with_noun("drop", "drops")} at {jar.grade().coins_a_drop} coins: "
           <b>"{jar.price()} coins"</b>

@@ -1,7 +1,7 @@
 // The shelf of sealed jars.
 import ../rules/honey { Jar, fill_jars }
 import ../session
-import ./jar { JarPicture, name_of }
+import ./jar { JarPicture }
 import ./jar_story { JarStory }
 
 pub view Shelf() {
@@ -22,8 +22,8 @@ pub view Shelf() {
     for i, jar in @jars key i {
       <button
         class="plain"
-        aria-label="Jar {i + 1}: {name_of(jar)}, {jar.price()} coins"
-        data-tip={name_of(jar)}
+        aria-label="Jar {i + 1}: {jar.name()}, {jar.price()} coins"
+        data-tip={jar.name()}
         on.click={@taken_down = jar}
       >
         <JarPicture class="glass" jar={jar}/>
