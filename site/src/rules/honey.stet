@@ -106,6 +106,16 @@ fn Jar.reaches(self, grade: Grade) -> Bool {
   Flower.all.any(flower => @drops_of(flower) >= grade.least_drops)
 }
 
+// One flower has more than half of the jar's drops, but too few to pay extra.
+pub fn Jar.is_plain(self) -> Bool {
+  claim result == (any flower: Flower {
+    2 * share_of(self, flower) > @drops.size and share_of(self, flower) < 16
+  })
+
+  proof only_one_has_most(self)
+  @grade() == :blend and Flower.all.any(flower => 2 * @drops_of(flower) > @drops.size)
+}
+
 pub fn Jar.name(self) -> Text {
   require @drops.size <= jar_size
 
@@ -114,11 +124,33 @@ pub fn Jar.name(self) -> Text {
     result.ends_with(flower.title) == (2 * share_of(self, flower) > @drops.size)
   }
 
+  // The name never promises a better price than the jar fetches, or hides one.
+  claim result.starts_with("Prize ") == (posted_rate(self) == 4)
+  claim result.starts_with("Mostly ") == (posted_rate(self) == 3)
+
   leader = @leader() else return "Empty jar"
+  proof only_one_has_most(self)
+
+  // No flower's name is the ending of another's.
+  prove every flower: Flower {
+    "Prize {leader.title}".ends_with(flower.title) == (flower == leader)
+      and "Mostly {leader.title}".ends_with(flower.title) == (flower == leader)
+      and "Plain {leader.title}".ends_with(flower.title) == (flower == leader)
+  }
+
   match @grade() {
     :prize => "Prize {leader.title}"
     :varietal => "Mostly {leader.title}"
+    :blend if @is_plain() => "Plain {leader.title}"
     :blend => "Wildflower honey"
+  }
+}
+
+proof fn only_one_has_most(jar: Jar) {
+  claim every one: Flower {
+    every other: Flower {
+      one == other or share_of(jar, one) + share_of(jar, other) <= jar.drops.size
+    }
   }
 }
 

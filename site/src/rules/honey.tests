@@ -15,6 +15,15 @@ test "a jar that's left unfinished needs as many drops for a grade as any other"
   expect jar_of([(:duskbell, 16)]).price() == 48
 }
 
+test "a jar's name goes by its proportions, and then by its grade" {
+  expect jar_of([(:duskbell, 1)]).name() == "Plain Duskbell"
+  expect jar_of([(:sunspur, 14), (:duskbell, 15)]).name() == "Plain Duskbell"
+  expect jar_of([(:sunspur, 15), (:duskbell, 15)]).name() == "Wildflower honey"
+  expect jar_of([(:sunspur, 4), (:duskbell, 3), (:fenstar, 1)]).name() == "Wildflower honey"
+  expect jar_of([(:sunspur, 14), (:duskbell, 16)]).name() == "Mostly Duskbell"
+  expect jar_of([(:duskbell, 24)]).name() == "Prize Duskbell"
+}
+
 test "honey from one flower has that flower's color" (flower: Flower) {
   expect jar_of([(flower, 7)]).color() == flower.honey
 }

@@ -3,7 +3,7 @@ import fields
 import extra/data_table
 import widgets/dialog
 import ../rules/flowers { Flower }
-import ../rules/honey { Jar, jar_size }
+import ../rules/honey { Grade, Jar, jar_size }
 import ../rules/rolls { Roll }
 import ./jar { JarPicture, Recipe }
 import ./swatch { FlowerName }
@@ -49,6 +49,9 @@ pub view JarStory(jar: Jar, rolls: List<Roll>, on.close) {
           "{jar.drops.size.with_noun("drop", "drops")} at {jar.grade().coins_a_drop} coins: "
           <b>"{jar.price()} coins"</b>
         </p>
+        if jar.is_plain() {
+          <p>"It takes {Grade.varietal.least_drops} drops from one flower to pay extra."</p>
+        }
         <Recipe jar={jar}/>
       </div>
     </div>

@@ -139,15 +139,21 @@ fn expect_jar(tab: BrowserTab, number: Int, drops: [Roll]) {
   shares = shares_by_hand(drops)
   (leader, most) = shares[0]
   rate = if most >= 24 { 4 } else if most >= 16 { 3 } else { 2 }
-  name = ["Wildflower honey", "Mostly {leader.title}", "Prize {leader.title}"][rate - 2]
+  is_named = most > drops.size - most
+  word = ["Plain", "Mostly", "Prize"][rate - 2]
+  name: Text = if is_named { "{word} {leader.title}" } else { "Wildflower honey" }
   price = drops.size * rate
 
   expect_picture(tab, css("#shelf button:nth-of-type({number}) canvas"), drops)
   tab.click("Jar {number}: {name}, {price} coins")
   wait(1s)
   expect_picture(tab, css("dialog canvas"), drops)
-  expect tab.texts(css("dialog :is(h2, p)"))
-    == [name, "{drops.size.with_noun("drop", "drops")} at {rate} coins: {price} coins"]
+  var lines: List<Text> = [
+    name,
+    "{drops.size.with_noun("drop", "drops")} at {rate} coins: {price} coins",
+  ]
+  if is_named and most < 16 { lines.push(shortfall) }
+  expect tab.texts(css("dialog :is(h2, p)")) == lines
   expect tab.texts(css("dialog li")) == shares.map(((flower, count)) => "{flower.title} {count}")
   expect tab.texts(css("dialog tbody tr")) == rows_by_hand(drops)
   for (flower, count) in shares {
