@@ -1,5 +1,18 @@
-import test_tabs { css, open_tab, wait }
+import test_tabs { BrowserTab, css, open_blank_tab, open_tab, wait }
 import ./player { diary_text, opening, play, resume }
+
+const unreadable = "Your saved game couldn’t be read, so this is a new summer."
+const cut_short = "Part of your saved game couldn’t be used."
+
+fn open_save(text: Str, address: Str = "/") -> BrowserTab {
+  tab = open_blank_tab()
+  tab.set_frame_rate(2)
+  tab.store(:local, "diary", text)
+  tab.visit(address)
+  tab
+}
+
+fn notices(tab: BrowserTab) -> List<Text> { tab.texts(css("#save-notice p")) }
 
 test "a newcomer's first week is saved with its summer, so a reload meets the same dice"
     with test_tabs {
@@ -42,4 +55,29 @@ test "a tab that has fallen behind doesn't clear a game that it never showed" wi
 
   tab.click("Begin")
   expect tab.stored(:local, "diary") == diary_text(12, []) and tab.count(css("dialog")) == 0
+}
+
+test "a save that can't be read is announced, until a week is saved in its place" with test_tabs {
+  set_time_limit(120s)
+  tab = open_save("honey")
+  wait(1m)
+  expect tab.is_visible("Week 1") and notices(tab) == [unreadable]
+  expect tab.stored(:local, "diary") == "honey"
+
+  play(tab, opening[0])
+  expect notices(tab) == [] and tab.stored(:local, "diary.unread") == "honey"
+  tab.reload()
+  expect tab.is_visible("Week 2") and notices(tab) == []
+}
+
+test "a save with a week that can't be played says where it resumes" with test_tabs {
+  set_time_limit(120s)
+  tab = open_save(diary_text(7, [opening[0], [:sunspur], opening[2]]))
+  expect tab.texts(css("#date, #coins")) == ["Week 2 of 20 · May", "38 coins"]
+  expect notices(tab) == ["{cut_short} It resumes at week 2."]
+
+  tab.store(:local, "diary", diary_text(7, opening[..1]), is_heard: false)
+  tab.reload()
+  expect tab.texts(css("#date, #coins")) == ["Week 2 of 20 · May", "38 coins"]
+  expect notices(tab) == []
 }
