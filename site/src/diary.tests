@@ -1,5 +1,6 @@
 import test_tabs { BrowserTab, css, open_blank_tab, open_tab, wait }
 import ./player { diary_text, opening, play, resume }
+import ./rules/samples { plans_from }
 
 const unreadable = "Your saved game couldn’t be read, so this is a new summer."
 const cut_short = "Part of your saved game couldn’t be used."
@@ -80,4 +81,68 @@ test "a save with a week that can't be played says where it resumes" with test_t
   tab.reload()
   expect tab.texts(css("#date, #coins")) == ["Week 2 of 20 · May", "38 coins"]
   expect notices(tab) == []
+}
+
+test "whichever week has too few bees or too many, the notice names the week on show"
+    with test_tabs {
+  set_time_limit(120s)
+  sound = plans_from([:duskbell, :sunspur])
+  tab = resume(7, [])
+  for week in 0..=20 {
+    tab.store(:local, "diary", diary_text(7, sound[..week]))
+    expect notices(tab) == []
+
+    // After the last week, even a plan that suited it is one too many.
+    plan = sound[min(week, 19)]
+    wrong = if week == 20 { plan } else { [[], plan[1..], plan + [:fenstar]][week % 3] }
+    tab.store(:local, "diary", diary_text(7, sound[..week] + [wrong] + sound[week..]))
+    if week == 20 {
+      expect tab.is_visible("Summer’s end") and notices(tab) == [cut_short]
+    } else {
+      expect tab.is_visible("Week {week + 1}")
+      expect notices(tab) == ["{cut_short} It resumes at week {week + 1}."]
+    }
+  }
+}
+
+test "wherever a save is cut off or has a byte spoiled, the keeper is told of the loss"
+    with test_tabs {
+  set_time_limit(120s)
+  sound = diary_text(7, opening[..1])
+  tab = resume(7, [])
+  for at in 0..sound.size {
+    for damaged in ["{sound[..at]}", "{sound[..at]}x{sound[at + 1..]}"] {
+      tab.store(:local, "diary", damaged)
+      expect tab.is_visible("Week 1") and notices(tab).size == 1
+    }
+
+    tab.store(:local, "diary", sound)
+    expect tab.is_visible("Week 2") and notices(tab) == []
+  }
+}
+
+// The ways in which a tab can come upon a save.
+type Arrival = visit | link | other_tab | frozen_tab | frozen_newcomer
+
+fn come_upon(text: Str, arrival: Arrival) -> BrowserTab {
+  if arrival == :visit { return open_save(text) }
+  if arrival == :link { return open_save(text, address: "/?summer=9") }
+
+  tab = if arrival == :frozen_newcomer { open_tab("/") } else { resume(8, []) }
+  tab.set_frame_rate(2)
+  expect notices(tab) == []
+  tab.store(:local, "diary", text, is_heard: arrival == :other_tab)
+  if arrival != :other_tab { play(tab, opening[0]) }
+  tab
+}
+
+test "however a tab comes upon a damaged save, it says so" with test_tabs {
+  set_time_limit(120s)
+  (text, notice) = each(
+    ("honey", "{unreadable}"),
+    (diary_text(7, [[:sunspur]]), "{cut_short} It resumes at week 1."),
+  )
+  tab = come_upon(text, each(Arrival.visit, :link, :other_tab, :frozen_tab, :frozen_newcomer))
+  wait(3s)
+  expect notices(tab) == [notice]
 }
