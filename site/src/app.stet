@@ -11,6 +11,7 @@ import ./views/masthead { Masthead }
 import ./views/meadow { MeadowView }
 import ./views/new_summer { NewSummerDialog }
 import ./views/open_jar { OpenJar }
+import ./views/save_notice { SaveNotice }
 import ./views/scout_panel { ScoutPanel }
 import ./views/shelf { Shelf }
 import ./views/takings { Takings }
@@ -26,6 +27,7 @@ view Page() {
     on.keydown={if @listener.press(event, keys.commands) is some(move) { keys.make(move) }}
   >
     <Masthead/>
+    <SaveNotice/>
     if session.ending is some(ending) { <Takings ending={ending}/> } else { <Board/> }
     <Shelf/>
     if session.ending is some(ending) { <BloomChart ending={ending}/> }

@@ -1,5 +1,5 @@
 import test_tabs { BrowserTab, css, open_blank_tab, open_tab, wait }
-import ./player { diary_text, opening, play, resume }
+import ./player { diary_text, opening, place, play, resume }
 import ./rules/samples { plans_from }
 
 const unreadable = "Your saved game couldn’t be read, so this is a new summer."
@@ -107,17 +107,16 @@ test "whichever week has too few bees or too many, the notice names the week on 
 
 test "wherever a save is cut off or has a byte spoiled, the keeper is told of the loss"
     with test_tabs {
-  set_time_limit(120s)
+  set_time_limit(240s)
   sound = diary_text(7, opening[..1])
   tab = resume(7, [])
   for at in 0..sound.size {
     for damaged in ["{sound[..at]}", "{sound[..at]}x{sound[at + 1..]}"] {
       tab.store(:local, "diary", damaged)
-      expect tab.is_visible("Week 1") and notices(tab).size == 1
+      expect notices(tab).size == 1
+      tab.store(:local, "diary", sound)
+      expect tab.is_visible("Week 2") and notices(tab) == []
     }
-
-    tab.store(:local, "diary", sound)
-    expect tab.is_visible("Week 2") and notices(tab) == []
   }
 }
 
@@ -138,11 +137,80 @@ fn come_upon(text: Str, arrival: Arrival) -> BrowserTab {
 
 test "however a tab comes upon a damaged save, it says so" with test_tabs {
   set_time_limit(120s)
-  (text, notice) = each(
-    ("honey", "{unreadable}"),
-    (diary_text(7, [[:sunspur]]), "{cut_short} It resumes at week 1."),
-  )
-  tab = come_upon(text, each(Arrival.visit, :link, :other_tab, :frozen_tab, :frozen_newcomer))
+  arrival = each(Arrival.visit, :link, :other_tab, :frozen_tab, :frozen_newcomer)
+  is_readable = each(false, true)
+  tab = come_upon(if is_readable { diary_text(7, [[:sunspur]]) } else { "honey" }, arrival)
   wait(3s)
-  expect notices(tab) == [notice]
+  if is_readable {
+    expect tab.is_visible("Week 1") and notices(tab) == ["{cut_short} It resumes at week 1."]
+  } else if arrival is :other_tab | :frozen_tab {
+    // These tabs carry on with the summer that they had open.
+    expect notices(tab) == ["Your saved game couldn’t be read."]
+  } else {
+    expect notices(tab) == [unreadable]
+  }
+
+  if arrival == :link { expect tab.stored(:local, "diary") == diary_text(9, []) }
+  play(tab, opening[0])
+  expect notices(tab) == []
+}
+
+test "a first visit has no notice, and nor has a save with nothing lost" with test_tabs {
+  set_time_limit(120s)
+  tab = open_tab("/")
+  expect notices(tab) == []
+  annotated = diary_text(7, opening).replace("}", `, "note": "sunny"}`)
+  for text in [`{"summer":7}`, `{ "plans": [], "summer": 7 }`, annotated] {
+    tab.store(:local, "diary", text)
+    expect notices(tab) == []
+  }
+
+  expect tab.is_visible("Week 4")
+}
+
+test "a notice that's dismissed stays away, until the page opens or the save is damaged again"
+    with test_tabs {
+  set_time_limit(120s)
+  damaged = diary_text(7, [opening[0], []])
+  tab = open_save(damaged)
+  place(tab, [:fenstar])
+  expect notices(tab).size == 1
+  tab.click("Dismiss")
+  tab.hide()
+  tab.show()
+  wait(1s)
+  expect notices(tab) == [] and tab.texts(css(".party")) == ["1"]
+  expect tab.stored(:local, "diary") == damaged
+
+  tab.reload()
+  tab.click("Dismiss")
+  tab.store(:local, "diary", diary_text(8, [opening[0], []]))
+  expect notices(tab) == ["{cut_short} It resumes at week 2."]
+}
+
+test "a notice outlasts a save that fails, and goes from every tab when a summer is begun"
+    with test_tabs {
+  set_time_limit(120s)
+  tab = open_save(if each(false, true) { diary_text(7, [[]]) } else { "honey" })
+  other = open_tab("/")
+  other.set_frame_rate(2)
+  notice = notices(tab)
+  tab.set_storage_full(true)
+  play(tab, opening[0])
+  expect notice.size == 1 and notices(tab) == notice and notices(other) == notice
+
+  tab.set_storage_full(false)
+  tab.click("New summer")
+  tab.click("Begin")
+  wait(1s)
+  expect notices(tab) == [] and notices(other) == []
+}
+
+test "on a small phone, the notice is in view and covers nothing" with test_tabs {
+  set_time_limit(120s)
+  tab = open_save("honey")
+  tab.resize(320, 568)
+  notice = tab.bounding_box(css("#save-notice"))
+  expect notice.y >= 0.0 and not tab.overflows_horizontally(css("html, #save-notice"))
+  expect not tab.bounding_boxes(css("header, .meadow, .controls")).any(box => box.overlaps(notice))
 }

@@ -1,0 +1,11 @@
+div {
+  display: flex;
+  align-items: center;
+  justify-content: space-between;
+  gap: 12px;
+  border: 2px solid var(--honey);
+}
+
+button {
+  flex: none;
+}
