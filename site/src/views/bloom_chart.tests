@@ -1,7 +1,7 @@
 import test_tabs { BrowserTab, TestColor, css, wait }
 import ../player { resume }
 import ../rules/flowers { Flower }
-import ../rules/samples { plans_from }
+import ../rules/samples { plans_from, scouts_plans }
 
 with test_tabs
 
@@ -32,6 +32,22 @@ test "the missed weeks are counted for each flower, and in all" {
   expect tab.is_visible(
     "Your bees missed 25 of the 34 weeks of bloom. Duskbell was the one that got away."
   )
+}
+
+test "two flowers that tie both got away, and if more do, none is blamed" {
+  set_time_limit(120s)
+  (summer, coins, words) = each(
+    (7, "1,580", "6 of the 34 weeks of bloom. Sunspur and Blushwort were the ones that got away."),
+    (4242, "1,371", "6 of the 29 weeks of bloom."),
+  )
+  tab = resume(summer, scouts_plans(summer))
+  expect tab.texts(css("#coins, #blooms p")) == ["{coins} coins", "Your bees missed {words}"]
+}
+
+test "a flower that was missed more than any other is named alone" {
+  set_time_limit(120s)
+  tab = resume(28, scouts_plans(28))
+  expect tab.has_text(css("#blooms p"), "weeks of bloom. Fenstar was the one that got away.")
 }
 
 test "the chart is as high as the die's average, solid where visited and hatched where missed" {
