@@ -50,6 +50,31 @@ test "a flower that was missed more than any other is named alone" {
   expect tab.has_text(css("#blooms p"), "weeks of bloom. Fenstar was the one that got away.")
 }
 
+// Each flower blooms for two weeks, and a digit of `pattern` in base 3 says how many were missed.
+test "however the misses fall, the chart names all of the most missed flowers or none" {
+  weeks: List<Week> = [0, 1]
+  for pattern in 1..3.pow(6) {
+    misses = List.filled_by(6, i => pattern / 3.pow(i) % 3)
+    blooms = Flower.all.map(flower => {
+      count = misses[Int(flower)]
+      Bloom { flower, peak: 0, missed: weeks[..count], caught: weeks[count..] }
+    })
+
+    unbeaten = Flower.all.filter(flower => misses.all(count => count <= misses[Int(flower)]))
+    tally = "Your bees missed {misses.sum()} of the 12 weeks of bloom."
+    expect regret(blooms) == match unbeaten.size {
+      1 => "{tally} {unbeaten[0].title} was the one that got away."
+      2 => "{tally} {unbeaten[0].title} and {unbeaten[1].title} were the ones that got away."
+      else => tally
+    }
+  }
+}
+
+test "a keeper who missed nothing has no flower to regret" {
+  blooms = Flower.all.map(flower => Bloom { flower, peak: 0, missed: [], caught: [0] })
+  expect regret(blooms) == "None at all. Your bees were there for every week of every bloom."
+}
+
 test "the chart is as high as the die's average, solid where visited and hatched where missed" {
   set_time_limit(120s)
   tab = finished()
