@@ -9,7 +9,7 @@ import ./swatch { FlowerName }
 
 pub view BloomChart(ending: Ending) {
   live blooms = hindsight.blooms(ending)
-  var week: Week = most_missed(hindsight.blooms(ending))?.peak else 0
+  var week: Week = most_missed(hindsight.blooms(ending)).first()?.peak else 0
 
   <section id="blooms" class="panel">
     <h2>"The blooms you missed"</h2>
@@ -77,13 +77,19 @@ view Lane(ending: Ending, bloom: Bloom, edit week: Week) {
   </div>
 }
 
-fn most_missed(blooms: [Bloom]) -> Bloom? {
-  blooms.filter(bloom => not bloom.missed.is_empty()).max_by(bloom => bloom.missed.size)
+// The blooms that tie for the most missed weeks, in the meadow's order.
+fn most_missed(blooms: [Bloom]) -> List<Bloom> {
+  most = blooms.map(bloom => bloom.missed.size).max()
+  blooms.filter(bloom => not bloom.missed.is_empty() and bloom.missed.size == most)
 }
 
 fn regret(blooms: [Bloom]) -> Text {
-  worst = most_missed(blooms)
-    else return "None at all. Your bees were there for every week of every bloom."
   (missed, total) = (blooms.sum(bloom => bloom.missed.size), blooms.sum(bloom => bloom.weeks()))
-  "Your bees missed {missed} of the {total} weeks of bloom. {worst.flower.title} was the one that got away."
+  tally = "Your bees missed {missed} of the {total} weeks of bloom."
+  match most_missed(blooms).map(bloom => bloom.flower) {
+    [] => "None at all. Your bees were there for every week of every bloom."
+    [only] => "{tally} {only.title} was the one that got away."
+    [first, second] => "{tally} {first.title} and {second.title} were the ones that got away."
+    else => tally
+  }
 }

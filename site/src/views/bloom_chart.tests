@@ -30,7 +30,7 @@ test "the missed weeks are counted for each flower, and in all" {
     "Missed 0 of 7 weeks", "Missed 3 of 5 weeks", "Missed 7 of 7 weeks",
   ]
   expect tab.is_visible(
-    "Your bees missed 25 of the 34 weeks of bloom. Duskbell was the one that got away."
+    "Your bees missed 25 of the 34 weeks of bloom. Duskbell and Fenstar were the ones that got away."
   )
 }
 
@@ -94,6 +94,9 @@ test "the chart is as high as the die's average, solid where visited and hatched
 test "the slider and the pointer choose the week whose dice are shown" {
   set_time_limit(120s)
   tab = finished()
+
+  // It opens at the peak of Duskbell, the first of the two that were missed most.
+  expect tab.is_visible("The dice in week 7")
   tab.type("Week", "9")
   expect tab.is_visible("The dice in week 10")
   expect tab.name_of(css("#bloom-sunspur .faces")) == "Faces 2, 3, 7, 7, 8, 8"
