@@ -1,5 +1,7 @@
 import test_tabs { BoundingBox, BrowserTab, css }
 import ../player { place, resume }
+import ../rules/samples { plans_from }
+import ../rules/flowers { Flower }
 
 with test_tabs
 
@@ -28,4 +30,29 @@ test "on a small phone, all six names can be read, and a count can be tapped" {
 
   tab.tap("Take a bee off Emberpoppy")
   expect tab.texts(css("#emberpoppy .party")) == ["1"]
+}
+
+// In week 14 there's a bee for every patch, and the widest names have news as long as any.
+test "at any width, each sign holds its whole name and news, clear of a full-size count" {
+  set_time_limit(240s)
+  tab = resume(7, plans_from(Flower.all)[..2] + plans_from([:sunspur])[2..13])
+  place(tab, Flower.all)
+  expect tab.has_text(css("#emberpoppy small"), "12 weeks old")
+
+  // The signs are narrowest at 320, and where the layout gains a column.
+  for width in List.filled_by(60, i => 320 + 15 * i) + [641, 1001, 1280, 1920] {
+    tab.resize(width, 800)
+    (patches, signs) = (tab.bounding_boxes(css(".patch")), tab.bounding_boxes(css(".sign")))
+    words = tab.bounding_boxes(css(".sign :is(.flower-name, small)"))
+    counts = tab.bounding_boxes(css(".party"))
+    expect words.size == 12 and counts.size == 6
+    expect not tab.overflows_horizontally(css(".sign, .sign small"))
+    for i, box in words {
+      expect is_within(box, signs[i / 2]) and not counts.any(count => count.overlaps(box))
+    }
+
+    for i, count in counts {
+      expect is_within(count, patches[i]) and count.width > 39.0 and count.height >= 30.0
+    }
+  }
 }
