@@ -24,6 +24,7 @@
 }
 
 .patch {
+  container-type: inline-size;
   position: relative;
   display: grid;
   grid-template: minmax(116px, 1fr) auto / minmax(0, 1fr);
@@ -52,10 +53,11 @@
   cursor: default;
 }
 
+/* There's always room for the count, so that nothing moves when a bee is placed. */
 .sign {
-  display: flex;
+  display: grid;
+  grid-template: "name count" "news count" / minmax(0, 1fr) minmax(40px, auto);
   align-items: center;
-  justify-content: space-between;
   width: min(100%, 212px);
   padding: 4px 5px 4px 10px;
   border-radius: 10px;
@@ -72,20 +74,21 @@
 }
 
 .sign strong {
+  grid-area: name;
   font: bold 1rem / 1.15 var(--font-heading);
 }
 
 .sign small {
-  display: block;
+  grid-area: news;
   color: var(--faint-ink);
   font-size: 0.75rem;
-  white-space: nowrap;
+  text-wrap: balance;
 }
 
 .party {
   position: relative;
   display: flex;
-  flex: none;
+  grid-area: count;
   align-items: center;
   gap: 4px;
   width: auto;
@@ -97,6 +100,15 @@
   touch-action: manipulation;
 }
 
+/* On a narrow sign the name has the top line to itself, and the news may take two. */
+@container (width < 212px) {
+  .sign {
+    grid-template-areas: "name name" "news count";
+    grid-template-rows: auto minmax(30px, auto);
+    padding: 2px 3px 3px 8px;
+  }
+}
+
 @media (max-width: 640px) {
   .patches {
     grid-template-columns: repeat(2, minmax(0, 1fr));
@@ -104,17 +116,13 @@
     padding-inline: 8px;
   }
 
+  /* A taller sign takes its room from the plot, so that the meadow needs no more scrolling. */
   .patch {
-    grid-template-rows: 96px auto;
+    grid-template-rows: minmax(82px, 1fr) auto;
+    min-height: 136px;
   }
 
   .sign {
     width: 100%;
-  }
-
-  .party {
-    position: absolute;
-    right: 2px;
-    bottom: 16px;
   }
 }

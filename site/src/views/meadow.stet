@@ -39,10 +39,8 @@ view Patch(reading: Reading) {
       on.click={session.place_bee(@flower)}
     ></button>
     <div class="sign">
-      <div>
-        <strong><FlowerName flower={@flower}/></strong>
-        <small>{news(reading, session.game.weeks_played)}</small>
-      </div>
+      <strong><FlowerName flower={@flower}/></strong>
+      <small>{news(reading, session.game.weeks_played)}</small>
       if @bees > 0 {
         <button
           class="plain party"
