@@ -12,7 +12,11 @@ from pathlib import Path
 CREAM = (0xF8, 0xEF, 0xD8)
 
 # The weeks played, the window's width and height, and whether the device prefers dark.
-SCENES = [(0, 1280, 1200, False)]
+SCENES = [(0, 1280, 1200, False)] + [
+    (weeks, width, height, is_dark)
+    for weeks in (12, 20)
+    for width, height, is_dark in [(320, 2400, True), (800, 1800, False), (1600, 1400, True)]
+]
 
 
 def paeth(left, up, corner):
@@ -61,7 +65,10 @@ def photograph(weeks, width, height, is_dark):
     return picture.read_bytes()
 
 
+failures = []
 for scene in SCENES:
     found = corners(photograph(*scene))
     if found != [CREAM] * 4:
-        sys.exit(f"In {scene}, the corners are {found}.")
+        failures.append(f"In {scene}, the corners are {found}.")
+
+sys.exit("\n".join(failures) or None)
