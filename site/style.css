@@ -13,7 +13,7 @@
 }
 
 /* It's always daylight here, whatever the device prefers. */
-body, .light {
+:root, .light {
   --background: #f8efd8;
   --foreground: #3b2a17;
   --card: #fffaee;
