@@ -7,14 +7,18 @@
   --font-heading: "Iowan Old Style", "Palatino Linotype", Palatino, Georgia, "Liberation Serif", serif;
   --ink: #3b2a17;
   --faint-ink: #6f5d44;
+  --cream: #f8efd8;
   --paper: #fffaee;
   --edge: #e4d3ab;
   --honey: #f5b62e;
+
+  /* The root's background fills the window, however little of it the page takes. */
+  background: var(--cream);
 }
 
 /* It's always daylight here, whatever the device prefers. */
-:root, .light {
-  --background: #f8efd8;
+body, .light {
+  --background: var(--cream);
   --foreground: #3b2a17;
   --card: #fffaee;
   --popover: #fffaee;
