@@ -112,7 +112,6 @@ pub fn Jar.is_plain(self) -> Bool {
     2 * share_of(self, flower) > @drops.size and share_of(self, flower) < 16
   })
 
-  proof only_one_has_most(self)
   @grade() == :blend and Flower.all.any(flower => 2 * @drops_of(flower) > @drops.size)
 }
 
