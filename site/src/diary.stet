@@ -3,6 +3,7 @@
 import json { Json }
 import storage
 import ./rules/calendar { Week }
+import ./rules/flowers { Flower }
 import ./rules/game { Game, Plan }
 import ./rules/meadow { Summer }
 import ./session
@@ -82,12 +83,9 @@ fn look_for_loss() -> Bool {
 fn loss_in(text: Str) -> Loss? {
   saved = json.try_decode<Diary>(text) else return :whole(is_new_summer: @slot.found is none)
   resumed = Game.replay(saved.summer, saved.plans)
-  if resumed.weeks_played < saved.plans.size { return :part(resumed.week()) }
 
-  // An unknown field is skipped, so if the word "plans" is damaged, there seem to be no weeks.
-  if saved.plans.is_empty() {
-    _ = json.decode_strict<Diary>(text) catch _ { return :part(resumed.week()) }
-  }
-
-  none
+  // An unknown field is skipped, so if the word "plans" is damaged, its weeks aren't read at all.
+  has_unread_weeks = saved.plans.is_empty() and Flower.all.any(flower => text.contains(flower.name))
+  if resumed.weeks_played == saved.plans.size and not has_unread_weeks { return none }
+  :part(resumed.week())
 }
