@@ -100,12 +100,20 @@
   touch-action: manipulation;
 }
 
-/* On a narrow sign the name has the top line to itself, and the news may take two. */
+/* On a narrow sign the name has the top line to itself, and the news takes two with no dot. */
 @container (width < 212px) {
   .sign {
     grid-template-areas: "name name" "news count";
     grid-template-rows: auto minmax(30px, auto);
     padding: 2px 3px 3px 8px;
+  }
+
+  .dot {
+    display: none;
+  }
+
+  .age {
+    display: block;
   }
 }
 

@@ -40,7 +40,7 @@ view Patch(reading: Reading) {
     ></button>
     <div class="sign">
       <strong><FlowerName flower={@flower}/></strong>
-      <small>{news(reading, session.game.weeks_played)}</small>
+      <News reading={reading} weeks_played={session.game.weeks_played}/>
       if @bees > 0 {
         <button
           class="plain party"
@@ -56,10 +56,17 @@ view Patch(reading: Reading) {
   </div>
 }
 
-fn news(reading: Reading, weeks_played: Int) -> Text {
-  (some(estimate), some(last_visit)) =
-    (reading.estimate(), reading.last_visit) else return "Untried"
-  age = weeks_played - last_visit
-  when: Text = if age == 1 { "fresh" } else { "{age} weeks old" }
-  "About {estimate.to_fixed(1)} · {when}"
+view News(reading: Reading, weeks_played: Int) {
+  <small>
+    if (reading.estimate(), reading.last_visit) is (some(estimate), some(last_visit)) {
+      age = weeks_played - last_visit
+      "About {estimate.to_fixed(1)} "
+      <span class="dot">"· "</span>
+      <span class="age">
+        if age == 1 { "fresh" } else { "{age} weeks old" }
+      </span>
+    } else {
+      "Untried"
+    }
+  </small>
 }

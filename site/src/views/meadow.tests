@@ -51,8 +51,22 @@ test "at any width, each sign holds its whole name and news, clear of a full-siz
       expect is_within(box, signs[i / 2]) and not counts.any(count => count.overlaps(box))
     }
 
+    // The news has its dot just where it's all on one line.
+    ages = tab.bounding_boxes(css(".age"))
+    for i, news in tab.texts(css(".sign small")) {
+      expect news.contains("·") == (ages[i].y < words[2 * i + 1].y + 5.0)
+    }
+
     for i, count in counts {
       expect is_within(count, patches[i]) and count.width > 39.0 and count.height >= 30.0
     }
   }
+}
+
+test "a sign's news has no dot on a phone, where it takes two lines" {
+  set_time_limit(120s)
+  tab = resume(7, plans_from([:moonclover])[..1])
+  expect tab.has_text(css("#moonclover small"), " · fresh")
+  tab.resize(each(320, 390), 844)
+  expect tab.has_text(css("#moonclover small"), "fresh") and not tab.has_text(css(".meadow"), "·")
 }
