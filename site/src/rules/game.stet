@@ -128,7 +128,12 @@ pub fn Game.play(edit self, plan: [Flower]) -> Bool {
   // The week's rolls are in the order for pouring.
   claim every later in (old @rolls.size)..@rolls.size {
     every earlier in (old @rolls.size)..later {
-      may_precede(@rolls[earlier].flower, @rolls[later].flower, plan, open_jar(old @drops).leader())
+      may_precede(
+        @rolls[earlier].flower,
+        @rolls[later].flower,
+        plan,
+        open_jar(old @drops, :left).leader(),
+      )
     }
   }
 
@@ -139,7 +144,7 @@ pub fn Game.play(edit self, plan: [Flower]) -> Bool {
   if plan.size != workers_in(week) { return false }
 
   @weeks_played += 1
-  leader = open_jar(@drops).leader()
+  leader = open_jar(@drops, :left).leader()
   order = pouring_order(plan, leader)
   for at, flower in order {
     invariant every patch: Flower {

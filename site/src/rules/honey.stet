@@ -3,8 +3,15 @@ import ./flowers { Channel, Color, Flower }
 
 pub const jar_size = 30
 
-// One unit of nectar. `roll` is the position in the record of the roll that brought it.
-pub data Drop { roll: Int, flower: Flower }
+// Each side has an open jar of its own.
+pub table Side | title: Str {
+  left         | "Left"
+  right        | "Right"
+}
+
+// One unit of nectar. `roll` is the position in the record of the roll that brought it. It's bound
+// for the left unless it's poured right.
+pub data Drop { roll: Int, flower: Flower, side: Side = :left }
 
 // A jar's grade goes by how many of its drops came from one flower.
 pub table Grade | least_drops: Int | coins_a_drop: Int {
@@ -26,30 +33,42 @@ spec fn posted_rate(jar: Jar) -> Int {
   2
 }
 
-// Fills one jar after another.
+// Fills one jar after another on each side. The full jars come in the order in which they were
+// filled, and then the open ones that have drops, left first.
 pub fn fill_jars(drops: [Drop]) -> List<Jar> {
-  // Each drop is in exactly one jar, and the jars hold nothing else.
-  claim result.flat_map(jar => jar.drops) == drops
-  claim every jar in result { 1 <= jar.drops.size <= 30 }
-  claim every i in 0..result.size - 1 { result[i].drops.size == 30 }
-
-  var jars = List<Jar>(), poured = 0
-  while poured < drops.size {
-    invariant poured == drops.size or jars.all(jar => jar.is_full())
-
-    brim = min(poured + jar_size, drops.size)
-    jars.push(Jar { drops: drops[poured..brim] })
-    poured = brim
+  // Each drop is in exactly one jar, which is on its own side, and the jars hold nothing else.
+  claim every side: Side {
+    on_side(result.flat_map(jar => jar.drops), side) == on_side(drops, side)
   }
 
+  claim every jar in result { jar.drops.all(drop => drop.side == jar.drops[0].side) }
+  claim every jar in result { 1 <= jar.drops.size <= 30 }
+
+  // Only the last jar on each side may be short of full.
+  claim every jar in result {
+    jar.drops.size == 30 or jar == open_jar(drops, :left) or jar == open_jar(drops, :right)
+  }
+
+  var jars = List<Jar>(), left = Jar {}, right = Jar {}
+  for drop in drops {
+    edit jar = if drop.side == :left { left } else { right }
+    jar.drops.push(drop)
+    if jar.is_full() { jars.push(replace(edit jar, Jar {})) }
+  }
+
+  if not left.drops.is_empty() { jars.push(left) }
+  if not right.drops.is_empty() { jars.push(right) }
   jars
 }
 
-// The jar that the next drop will go into, which is empty if the last one has just been filled.
-pub fn open_jar(drops: [Drop]) -> Jar {
-  claim result.drops == drops[drops.size / 30 * 30..]
+pub spec fn on_side(drops: [Drop], side: Side) -> [Drop] { drops.filter(drop => drop.side == side) }
 
-  Jar { drops: drops[drops.size - drops.size % jar_size..] }
+// The jar that a side's next drop will go into, which is empty if its last has just been filled.
+pub fn open_jar(drops: [Drop], side: Side) -> Jar {
+  claim result.drops == on_side(drops, side)[on_side(drops, side).size / 30 * 30..]
+
+  poured = drops.filter(drop => drop.side == side)
+  Jar { drops: poured[poured.size - poured.size % jar_size..] }
 }
 
 pub fn Jar.is_full(self) -> Bool { @drops.size == jar_size }
@@ -170,7 +189,7 @@ pub proof fn no_drop_spoils_a_jar(jar: Jar, fuller: Jar, drop: Drop) {
 }
 
 pub fn earnings(drops: [Drop]) -> Int {
-  // Every jar is sold, even the last, so no drop goes unpaid and none is paid more than double.
+  // Every jar is sold, even an open one, so no drop goes unpaid and none is paid more than double.
   claim result == fill_jars(drops).sum(jar => jar.drops.size * posted_rate(jar))
   claim 2 * drops.size <= result <= 4 * drops.size
 

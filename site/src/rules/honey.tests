@@ -1,4 +1,4 @@
-import ./samples { jar_of }
+import ./samples { drops_of, jar_of }
 
 test "exactly half a jar isn't mostly one flower" {
   expect jar_of([(:sunspur, 15), (:fenstar, 15)]).price() == 60
@@ -41,7 +41,16 @@ test "a jar's flowers are listed from the most drops to the fewest" {
 }
 
 test "the open jar has what the full ones couldn't hold" {
-  expect open_jar(jar_of([(:sunspur, 60)]).drops) == Jar {}
-  expect open_jar(jar_of([(:sunspur, 61), (:fenstar, 2)]).drops)
+  expect open_jar(jar_of([(:sunspur, 60)]).drops, :left) == Jar {}
+  expect open_jar(jar_of([(:sunspur, 61), (:fenstar, 2)]).drops, :left)
     == jar_of([(:sunspur, 1), (:fenstar, 2)])
+}
+
+test "each side fills its own jars, which stand in the order they filled, before the open ones" {
+  drops = drops_of([(:sunspur, 20, :left), (:fenstar, 33, :right), (:duskbell, 12, :left)])
+  expect fill_jars(drops).map(jar => (jar.name(), jar.drops.size))
+    == [("Prize Fenstar", 30), ("Mostly Sunspur", 30), ("Plain Duskbell", 2), ("Plain Fenstar", 3)]
+  expect open_jar(drops, :left).drops == drops_of([(:duskbell, 2, :left)])
+  expect open_jar(drops, :right).drops == drops_of([(:fenstar, 3, :right)])
+  expect earnings(drops) == 120 + 90 + 4 + 6
 }

@@ -2,7 +2,7 @@
 import ./calendar { week_count, workers_in }
 import ./flowers { Flower }
 import ./game { Game, Plan }
-import ./honey { Drop, Jar }
+import ./honey { Drop, Jar, Side }
 import ./meadow { Summer }
 import ./scout
 
@@ -29,4 +29,8 @@ pub fn scouts_plans(summer: Summer) -> List<Plan> {
 
 pub fn jar_of(layers: [(Flower, Int)]) -> Jar {
   Jar { drops: layers.flat_map(((flower, count)) => List.filled(count, Drop { roll: 0, flower })) }
+}
+
+pub fn drops_of(layers: [(Flower, Int, Side)]) -> List<Drop> {
+  layers.flat_map(((flower, count, side)) => List.filled(count, Drop { roll: 0, flower, side }))
 }

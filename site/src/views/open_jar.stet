@@ -4,7 +4,7 @@ import ../session
 import ./jar { JarPicture, Recipe }
 
 pub view OpenJar() {
-  live jar = open_jar(session.poured)
+  live jar = open_jar(session.poured, :left)
 
   <section id="open-jar" class="panel">
     <JarPicture class="glass" jar={@jar} is_sealed={false}/>
