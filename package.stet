@@ -6,7 +6,7 @@ limits site
 
   // The dice are secret. No other file may deal a second meadow, or try out a week to see its rolls.
   only site/src/rules/game may use site/src/rules/meadow.Meadow.new
-  only site/src/rules/hindsight may use site/src/rules/game.Game.new, site/src/rules/game.Game.play
+  only site/src/rules/hindsight may use site/src/rules/game.Game.new, site/src/rules/game.Game.send, site/src/rules/game.Game.pour
   only site/src/diary may use site/src/rules/game.Game.replay
 
 ui site/

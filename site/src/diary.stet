@@ -2,26 +2,29 @@
 // lets no other file of the page do that. This one only plays the weeks that are in the diary.
 import json { Json }
 import storage
-import ./rules/calendar { Week }
+import ./rules/calendar { Week, week_count }
 import ./rules/flowers { Flower }
 import ./rules/game { Game, Plan }
 import ./rules/meadow { Summer }
+import ./rules/pouring { Pouring }
 import ./session
 
 data Diary { summer: Summer, plans: List<Plan> = [] }
 Diary is Json
+
+const all_left = List.filled(week_count, Pouring())
 
 var first_summer = random_summer()
 
 live slot =
   storage.slot("diary", Diary { summer: @first_summer }, on.outside_change: session.set_plan([]))
 
-pub live game = Game.replay(@slot.value.summer, @slot.value.plans)
+pub live game = Game.replay(@slot.value.summer, @slot.value.plans, all_left)
 live played_plans: List<Plan> = @slot.value.plans[..@game.weeks_played]
 pub live latest_plan: Plan = @played_plans.last() else []
 
 pub fn before_latest_week() -> Game {
-  Game.replay(@slot.value.summer, @played_plans[..max(0, @played_plans.size - 1)])
+  Game.replay(@slot.value.summer, @played_plans[..max(0, @played_plans.size - 1)], all_left)
 }
 
 pub fn random_summer() -> Summer { 1 + Random.below(99_999) }
@@ -82,7 +85,7 @@ fn look_for_loss() -> Bool {
 
 fn loss_in(text: Str) -> Loss? {
   saved = json.try_decode<Diary>(text) else return :whole(is_new_summer: @slot.found is none)
-  resumed = Game.replay(saved.summer, saved.plans)
+  resumed = Game.replay(saved.summer, saved.plans, all_left)
 
   // An unknown field is skipped, so if the word "plans" is damaged, its weeks aren't read at all.
   has_unread_weeks = saved.plans.is_empty() and Flower.all.any(flower => text.contains(flower.name))

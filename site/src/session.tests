@@ -2,7 +2,7 @@ import test_tabs { BrowserTab, TestColor, css, wait }
 import ./player { colors_across, diary_text, resume }
 import ./rules/game { Game, bees_at }
 import ./rules/meadow { Meadow }
-import ./rules/samples { plans_from }
+import ./rules/samples { plans_from, poured_left }
 
 // Every flower blooms quite differently in these two summers. They were found by a search for a
 // pair in which a keeper can see just the same rolls for all twenty weeks.
@@ -30,7 +30,7 @@ fn pips(summer: Summer, flower: Flower, week: Int) -> Int {
 }
 
 test "the twin summers give the same rolls, though each flower has weeks when it's far richer in either" {
-  games = twins.map(summer => Game.replay(summer, twin_plans()))
+  games = twins.map(summer => poured_left(summer, twin_plans()))
   expect games[0].rolls.size == 120 and games[0].rolls == games[1].rolls
   for flower in Flower.all {
     gaps = List.filled_by(20, week => pips(twins[0], flower, week) - pips(twins[1], flower, week))
@@ -79,7 +79,7 @@ test "in other summers too, the signs, the advice and the purse follow the recor
   ])
   tab = resume(1, [])
   for (summer, week) in [(1, 1), (42, 5), (310, 9), (2027, 12), (54_321, 16), (99_999, 19)] {
-    played = Game.replay(summer, plans[..week])
+    played = poured_left(summer, plans[..week])
     tab.store(:local, "diary", diary_text(summer, plans[..week]))
     expect tab.texts(css(".sign small")) == Flower.all.map(flower => sign_by_hand(played, flower))
     expect tab.texts(css("#coins")) == ["{earnings(played.drops).with_commas()} coins"]

@@ -98,7 +98,8 @@ fn earnings_by(summer: Summer, choose: fn(Game, Week) -> Plan) -> Int {
   var game = Game(summer)
   for week in 0..week_count {
     plan = choose(game, week)
-    if not game.play(plan) { panic("a plan didn't use the week's workers") }
+    if not game.send(plan) { panic("a plan didn't use the week's workers") }
+    _ = game.pour([])
   }
 
   earnings(game.drops)

@@ -1,9 +1,9 @@
-import ./samples { plans_from }
+import ./samples { plans_from, poured_left }
 
 test "a keeper who stays at one patch catches its whole bloom, and misses the rest" (
   summer: Summer,
 ) {
-  ending = Game.replay(summer, plans_from([:sunspur])).ending() else panic("it should be over")
+  ending = poured_left(summer, plans_from([:sunspur])).ending() else panic("it should be over")
   for bloom in blooms(ending) {
     totals =
       List.filled_by(20, week => ending.meadow.die(bloom.flower, week).sum(face => Int(face)))
@@ -19,6 +19,6 @@ test "a keeper who stays at one patch catches its whole bloom, and misses the re
 
 test "scouting beats scattering, and knowing the dice beats scouting" {
   summer = each(1..=10)
-  scattered = earnings(Game.replay(summer, plans_from(Flower.all)).drops)
+  scattered = earnings(poured_left(summer, plans_from(Flower.all)).drops)
   expect scattered < scouts_earnings(Meadow(summer)) < almanacs_earnings(Meadow(summer))
 }

@@ -4,6 +4,7 @@ import ./flowers { Flower }
 import ./game { Game, Plan }
 import ./honey { Drop, Jar, Side }
 import ./meadow { Summer }
+import ./pouring { Pouring }
 import ./scout
 
 // A whole summer's plans, which take their flowers from `choices` in turn, over and over.
@@ -17,11 +18,16 @@ pub fn plans_from(choices: [Flower]) -> List<Plan> {
   plans
 }
 
+// These weeks played with every drop poured left, as they were when there was one jar.
+pub fn poured_left(summer: Summer, plans: [Plan]) -> Game {
+  Game.replay(summer, plans, List.filled(plans.size, Pouring()))
+}
+
 // The plans of a keeper who follows the scout's advice all summer.
 pub fn scouts_plans(summer: Summer) -> List<Plan> {
   var plans = List<Plan>()
   for week in 0..week_count {
-    plans.push(scout.advise(Game.replay(summer, plans).rolls, week))
+    plans.push(scout.advise(poured_left(summer, plans).rolls, week))
   }
 
   plans

@@ -1,7 +1,8 @@
 import test_tabs { BrowserTab, TestColor, css, wait }
 import ../player { diary_text, opening, resume }
+import ../rules/by_hand { jars_by_hand }
 import ../rules/calendar { workers_in }
-import ../rules/game { Game, Plan }
+import ../rules/game { Plan }
 import ../rules/meadow { Meadow, Summer }
 import ../rules/samples { plans_from, scouts_plans }
 
@@ -76,20 +77,8 @@ test "the column of drops isn't cut off on a phone" with test_tabs {
   expect not tab.overflows_horizontally(css("dialog div"))
 }
 
-// The rest of this file works the jars out from the record alone, with none of honey.stet. A jar is
-// a list of rolls, with one for each of its drops.
-fn jars_by_hand(summer: Summer, plans: [Plan]) -> List<List<Roll>> {
-  var jars = List<List<Roll>>()
-  for roll in Game.replay(summer, plans).rolls {
-    for _ in roll.crowd..roll.face {
-      if jars.all(drops => drops.size == 30) { jars.push([]) }
-      jars[jars.size - 1].push(roll)
-    }
-  }
-
-  jars
-}
-
+// The rest of this file works from by_hand.tests, with none of honey.stet. A jar is a list of
+// rolls, with one for each of its drops.
 fn shares_by_hand(drops: [Roll]) -> List<(Flower, Int)> {
   Flower.all
     .map(flower => (flower, drops.count(drop => drop.flower == flower)))

@@ -1,6 +1,6 @@
 import test_tabs { BrowserTab, css, wait }
 import ../player { opening, place, play, resume }
-import ../rules/game { Game }
+import ../rules/samples { poured_left }
 import ../rules/scout { read_patches }
 
 with test_tabs
@@ -26,7 +26,7 @@ test "before the first roll, the scout and the signs say the same of any summer"
 }
 
 test "the scout names every patch that she'd send a bee to" {
-  readings = read_patches(Game.replay(7, opening).rolls, 3)
+  readings = read_patches(poured_left(7, opening).rolls, 3)
   expect speech(readings, [:fenstar, :sunspur, :blushwort, :sunspur, :moonclover])
     == "The best I know is Moonclover (send 1). It’s worth another visit to "
       + "Sunspur (send 2), Blushwort (send 1) and Fenstar (send 1)."
