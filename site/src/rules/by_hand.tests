@@ -54,3 +54,24 @@ pub fn jars_by_hand(
 
   pantry.jars()
 }
+
+fn value_by_hand(jar: [Roll], week: Int) -> Int {
+  most = lead_by_hand(jar).1
+  if week == 19 { return jar.size * (if most >= 24 { 4 } else if most >= 16 { 3 } else { 2 }) }
+  jar.size * (if jar.size - most <= 6 { 4 } else if jar.size - most <= 14 { 3 } else { 2 })
+}
+
+// Tries all 64 ways to pour. False comes before true, so the last key keeps early flowers left.
+pub fn Pantry.scouts_choice(self, meadow: Meadow, week: Int, plan: [Flower]) -> List<Flower> {
+  ways = List.filled_by(64, bits => Flower.all.filter(flower => (bits >> Int(flower)) % 2 == 1))
+  ways.sorted_by(right => {
+    var tried = Pantry { open: @open }, fresh = Pantry {}
+    tried.pour(meadow, week, plan, right)
+    fresh.pour(meadow, week, plan, right)
+    (
+      -tried.jars().sum(jar => value_by_hand(jar, week)),
+      fresh.jars().sum(jar => jar.count(drop => right.has(drop.flower))),
+      Flower.all.map(flower => right.has(flower)),
+    )
+  })[0]
+}

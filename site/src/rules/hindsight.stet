@@ -78,13 +78,13 @@ fn bloom_of(ending: Ending, flower: Flower) -> Bloom {
   bloom
 }
 
-// What the summer earns if the scout's advice is followed every week.
+// What the summer earns if the scout's advice is followed every week, for both bees and jars.
 pub fn scouts_earnings(meadow: Meadow) -> Int {
   earnings_by(meadow.summer, (game, week) => scout.advise(game.rolls, week))
 }
 
 // What it earns for a keeper who knows every die's faces, though not how they'll land. She shares
-// out her bees as the scout does, so this is a good score and not the best possible.
+// out her bees and pours as the scout does, so this is a good score and not the best possible.
 pub fn almanacs_earnings(meadow: Meadow) -> Int {
   earnings_by(meadow.summer, (_, week) => informed_plan(meadow, week))
 }
@@ -99,7 +99,7 @@ fn earnings_by(summer: Summer, choose: fn(Game, Week) -> Plan) -> Int {
   for week in 0..week_count {
     plan = choose(game, week)
     if not game.send(plan) { panic("a plan didn't use the week's workers") }
-    _ = game.pour([])
+    _ = game.pour(scout.advise_pouring(game.waiting, game.drops, week))
   }
 
   earnings(game.drops)

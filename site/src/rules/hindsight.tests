@@ -22,3 +22,8 @@ test "scouting beats scattering, and knowing the dice beats scouting" {
   scattered = earnings(poured_left(summer, plans_from(Flower.all)).drops)
   expect scattered < scouts_earnings(Meadow(summer)) < almanacs_earnings(Meadow(summer))
 }
+
+test "both rivals pour by the scout's rule" {
+  expect (scouts_earnings(Meadow(7)), almanacs_earnings(Meadow(7))) == (1725, 2042)
+  expect (scouts_earnings(Meadow(4242)), almanacs_earnings(Meadow(4242))) == (1464, 1863)
+}

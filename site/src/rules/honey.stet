@@ -125,6 +125,29 @@ fn Jar.reaches(self, grade: Grade) -> Bool {
   Flower.all.any(flower => @drops_of(flower) >= grade.least_drops)
 }
 
+// The coins a drop that the jar would pay, if its leading flower filled the rest of it.
+pub fn Jar.best_rate(self) -> Int {
+  claim if any flower: Flower { @drops.size - share_of(self, flower) <= 6 } {
+    result == 4
+  } else if any flower: Flower { @drops.size - share_of(self, flower) <= 14 } {
+    result == 3
+  } else {
+    result == 2
+  }
+
+  (if @can_reach(:prize) {
+    Grade.prize
+  } else if @can_reach(:varietal) {
+    :varietal
+  } else {
+    :blend
+  }).coins_a_drop
+}
+
+fn Jar.can_reach(self, grade: Grade) -> Bool {
+  Flower.all.any(flower => @drops_of(flower) + jar_size - @drops.size >= grade.least_drops)
+}
+
 // One flower has more than half of the jar's drops, but too few to pay extra.
 pub fn Jar.is_plain(self) -> Bool {
   claim result == (any flower: Flower {

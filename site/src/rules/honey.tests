@@ -54,3 +54,9 @@ test "each side fills its own jars, which stand in the order they filled, before
   expect open_jar(drops, :right).drops == drops_of([(:fenstar, 3, :right)])
   expect earnings(drops) == 120 + 90 + 4 + 6
 }
+
+test "a jar can still reach 4 coins with 6 stray drops, and 3 with 14" {
+  rates = [6, 7, 14].map(strays => jar_of([(:sunspur, 15), (:fenstar, strays)]).best_rate())
+  expect rates == [4, 3, 3]
+  expect jar_of([(:sunspur, 8), (:fenstar, 8), (:duskbell, 7)]).best_rate() == 2
+}

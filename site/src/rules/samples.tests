@@ -33,6 +33,17 @@ pub fn scouts_plans(summer: Summer) -> List<Plan> {
   plans
 }
 
+// Those plans, with the pourings of a keeper who follows her there too.
+pub fn scouts_game(summer: Summer) -> Game {
+  var game = Game(summer)
+  for week, plan in scouts_plans(summer) {
+    expect game.send(plan)
+    _ = game.pour(scout.advise_pouring(game.waiting, game.drops, week))
+  }
+
+  game
+}
+
 pub fn jar_of(layers: [(Flower, Int)]) -> Jar {
   Jar { drops: layers.flat_map(((flower, count)) => List.filled(count, Drop { roll: 0, flower })) }
 }

@@ -1,7 +1,9 @@
-// The scout's advice. She's given the record of rolls and the date, and never the meadow, so she
-// knows just what the beekeeper does.
+// The scout's advice. She's given the record of rolls, the nectar and the date, and never the
+// meadow, so she knows just what the beekeeper does.
 import ./calendar { Week, most_workers, week_count, workers_in }
 import ./flowers { Flower }
+import ./honey { Drop }
+import ./pouring { Pouring, drops_from, flowers_in, jars_after, suits }
 import ./rolls { Face, Roll, highest_face }
 
 // The trust in a roll from last week. It's large enough to be halved for every week of the summer.
@@ -293,4 +295,32 @@ pub fn share_out(week: Week, main_crop: Flower?, nectar: fn(Flower, Int) -> F64)
   }
 
   plan
+}
+
+// The pouring whose jars she values the most, and then the one that sends the fewest drops right.
+pub fn advise_pouring(waiting: [Drop], poured: [Drop], week: Week) -> Pouring {
+  claim suits(result, waiting)
+
+  all_pourings(waiting).min_by(
+    pouring => (
+      -value_of(waiting, pouring, poured, week),
+      pouring.sum(flower => drops_from(waiting, flower)),
+    )
+  ) else panic("pouring it all left is always a choice")
+}
+
+// Of any two, the one that keeps left the earliest flower on which they differ comes first.
+fn all_pourings(waiting: [Drop]) -> List<Pouring> {
+  var pourings: List<Pouring> = [[]]
+  for flower in reverse flowers_in(waiting) {
+    pourings.append(pourings.map(later => [flower] + later))
+  }
+
+  pourings
+}
+
+// In the last week, a jar has no chance left to improve.
+fn value_of(waiting: [Drop], pouring: [Flower], poured: [Drop], week: Week) -> Int {
+  jars_after(waiting, pouring, poured)
+    .sum(jar => if week == week_count - 1 { jar.price() } else { jar.drops.size * jar.best_rate() })
 }

@@ -1,3 +1,7 @@
+import ./by_hand { Pantry }
+import ./game { Game }
+import ./meadow { Meadow }
+import ./samples { drops_of, plans_from, scouts_plans }
 import ./rolls { Crowd }
 
 fn rolled(flower: Flower, week: Week, faces: [Int]) -> List<Roll> {
@@ -101,4 +105,34 @@ test "however good, news from eight weeks ago draws no crowd away from a good ro
 
 test "rolls that haven't been seen yet make no difference" (rolls: List<Roll>, week: Week) {
   expect advise(rolls, week) == advise(rolls.filter(roll => roll.week < week), week)
+}
+
+test "she keeps two flowers apart, with the fewer drops on the right, or else the later flower" {
+  expect advise_pouring(drops_of([(:duskbell, 8, :left), (:fenstar, 9, :left)]), [], 0)
+    == [:duskbell]
+  expect advise_pouring(drops_of([(:fenstar, 8, :left), (:duskbell, 8, :left)]), [], 0)
+    == [:fenstar]
+}
+
+test "in week 20 she counts real prices, so a small pure jar is worth no more than a blend" {
+  waiting = drops_of([(:duskbell, 8, :left), (:fenstar, 16, :left)])
+  expect advise_pouring(waiting, [], 18) == [:duskbell]
+  expect advise_pouring(waiting, [], 19) == []
+}
+
+test "she pours every week as a plain model of her rule does" {
+  set_time_limit(120s)
+  summer = each(1..=8)
+  plans = [scouts_plans(summer), plans_from(Flower.all)][each(0, 1)]
+  var game = Game(summer), pantry = Pantry {}
+  for week, plan in plans {
+    expect game.send(plan)
+    right = advise_pouring(game.waiting, game.drops, week)
+    expect right == pantry.scouts_choice(Meadow(summer), week, plan)
+
+    // Now and then the keeper ignores her, so that she meets jars that she wouldn't have made.
+    chosen: Pouring = if week % 3 == summer % 4 { flowers_in(game.waiting) } else { right }
+    _ = game.pour(chosen)
+    pantry.pour(Meadow(summer), week, plan, chosen)
+  }
 }

@@ -18,14 +18,15 @@ test "the last week ends the summer, and the unfinished jar joins the shelf" wit
   wait(3s)
   expect tab.texts(css("#shelf button")) == ["120", "120", "120", "120", "54"]
   expect tab.texts(css("#coins, #takings :is(h2, dd)"))
-    == ["534 coins", "5 jars from summer no. 7", "534", "1,580", "1,998"]
+    == ["534 coins", "5 jars from summer no. 7", "534", "1,725", "2,042"]
   bars = tab.bounding_boxes(css("#takings .bar"))
-  expect (bars[0].width / bars[2].width).is_near(534.0 / 1998.0, 0.02)
-  expect (bars[1].width / bars[2].width).is_near(1580.0 / 1998.0, 0.02)
+  expect (bars[0].width / bars[2].width).is_near(534.0 / 2042.0, 0.02)
+  expect (bars[1].width / bars[2].width).is_near(1725.0 / 2042.0, 0.02)
   expect tab.count(css("#blooms")) == 1
 }
 
-test "someone who follows the scout all summer earns what she's said to" with test_tabs {
+test "someone who follows the scout's bees, and pours it all left, earns less than she does"
+    with test_tabs {
   set_time_limit(120s)
   tab = resume(7, [])
   tab.set_reduced_motion(true)
@@ -34,6 +35,6 @@ test "someone who follows the scout all summer earns what she's said to" with te
     tab.click("Send the bees")
   }
 
-  expect tab.texts(css("#takings dd"))[..2] == ["1,580", "1,580"]
-  expect tab.has_text(css("#takings"), "You and the scout came out even.")
+  expect tab.texts(css("#takings dd"))[..2] == ["1,580", "1,725"]
+  expect tab.has_text(css("#takings"), "The scout beat you by 145 coins.")
 }
