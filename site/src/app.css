@@ -1,6 +1,6 @@
 .board {
   display: grid;
-  grid-template: minmax(0, 1fr) auto / minmax(0, 1fr) 350px;
+  grid-template: minmax(0, 1fr) auto / minmax(0, 1fr) clamp(350px, 31vw, 400px);
   gap: 10px 16px;
   min-height: min(100dvh - 212px, 760px);
 }

@@ -10,7 +10,7 @@ import ./views/controls { Controls }
 import ./views/masthead { Masthead }
 import ./views/meadow { MeadowView }
 import ./views/new_summer { NewSummerDialog }
-import ./views/open_jar { OpenJar }
+import ./views/open_jar { OpenJars }
 import ./views/save_notice { SaveNotice }
 import ./views/scout_panel { ScoutPanel }
 import ./views/shelf { Shelf }
@@ -41,6 +41,6 @@ view Board() {
   <div class="board">
     <MeadowView/>
     <Controls/>
-    <aside><OpenJar/><ScoutPanel/></aside>
+    <aside><OpenJars/><ScoutPanel/></aside>
   </div>
 }

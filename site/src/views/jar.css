@@ -23,9 +23,11 @@
   margin: 0;
   padding: 0;
   font-size: 0.75rem;
+  line-height: 1.33;
   list-style: none;
 }
 
 .recipe li {
   margin: 0;
+  white-space: nowrap;
 }

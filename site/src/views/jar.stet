@@ -13,8 +13,13 @@ pub view JarPicture(jar: Jar, is_sealed: Bool = true, ...canvas) {
   />
 }
 
-// A cell for each drop that the jar can hold, and the count for each flower.
 pub view Recipe(jar: Jar) {
+  <Cells jar={jar}/>
+  <Shares jar={jar}/>
+}
+
+// A cell for each drop that the jar can hold.
+pub view Cells(jar: Jar) {
   <div class="cells" aria-hidden="true">
     for flower in jar.flowers() {
       honey = flower.honey
@@ -24,6 +29,10 @@ pub view Recipe(jar: Jar) {
     }
     for cell in jar.drops.size..jar_size key cell { <span class="unfilled"></span> }
   </div>
+}
+
+// The count for each flower.
+pub view Shares(jar: Jar) {
   <ul class="recipe">
     for flower in jar.flowers() {
       <li><FlowerName flower={flower}/>" {jar.drops_of(flower)}"</li>

@@ -202,6 +202,6 @@ test "when another tab changes the summer, the jars are painted again and an ope
   wait(1s)
   expect tab.count(css("dialog")) == 0
   jars = jars_by_hand(574, plans)
-  expect_picture(tab, css("#open-jar canvas"), jars[jars.size - 1])
+  expect_picture(tab, css("#jar-left canvas"), jars[jars.size - 1])
   expect_jar(tab, 1, jars[0])
 }

@@ -1,16 +1,30 @@
-section {
+.panel {
   display: grid;
-  grid-template-columns: auto minmax(0, 1fr);
+  grid-template-columns: repeat(2, minmax(0, 1fr));
   gap: 12px;
-  min-height: 142px;
+  padding: 8px 10px;
+}
+
+h2 {
+  font-size: 1.05rem;
+}
+
+/* There's always room for six flowers and a hint of two lines, so that what's below holds still. */
+.contents {
+  display: grid;
+  grid-template-columns: minmax(0, 76px) 6.2rem;
+  align-items: center;
+  column-gap: 2px;
+  min-height: 6rem;
 }
 
 .glass {
-  align-self: center;
-  width: 76px;
-  height: 104px;
+  width: 100%;
+  height: 96px;
 }
 
 p {
+  min-height: 2.5em;
   font-size: 0.8rem;
+  line-height: 1.25;
 }

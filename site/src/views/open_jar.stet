@@ -1,18 +1,25 @@
-// The jar that's being filled, and what it would take to raise its grade.
-import ../rules/honey { Grade, Jar, jar_size, open_jar }
+// The two jars that are being filled, and what it would take to raise each one's grade.
+import ../rules/honey { Grade, Jar, Side, jar_size, open_jar }
 import ../session
-import ./jar { JarPicture, Recipe }
+import ./jar { Cells, JarPicture, Shares }
 
-pub view OpenJar() {
-  live jar = open_jar(session.poured, :left)
+pub view OpenJars() {
+  <div id="open-jars" class="panel">
+    for side in Side.all { <OpenJar side={side}/> }
+  </div>
+}
 
-  <section id="open-jar" class="panel">
-    <JarPicture class="glass" jar={@jar} is_sealed={false}/>
-    <div>
-      <h2>"The open jar " <small>"{@jar.drops.size} of {jar_size}"</small></h2>
-      <p>{prospect(@jar)}</p>
-      <Recipe jar={@jar}/>
+view OpenJar(side: Side) {
+  live jar = open_jar(session.poured, side)
+
+  <section id="jar-{side.name}">
+    <h2>"{side.title} jar " <small>"{@jar.drops.size} of {jar_size}"</small></h2>
+    <div class="contents">
+      <JarPicture class="glass" jar={@jar} is_sealed={false}/>
+      <Shares jar={@jar}/>
     </div>
+    <Cells jar={@jar}/>
+    <p>{prospect(@jar)}</p>
   </section>
 }
 

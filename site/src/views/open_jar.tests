@@ -15,19 +15,22 @@ test "a better grade is held out only while there's room for it" {
 test "the open jar has what overflowed from the first" with test_tabs {
   set_time_limit(120s)
   tab = resume(7, opening[..2])
-  expect tab.texts(css("#open-jar :is(small, li)")) == ["7 of 30", "Blushwort 6", "Moonclover 1"]
-  expect tab.count(css("#open-jar .cells span")) == 30 and tab.count(css(".unfilled")) == 23
+  expect tab.texts(css("#jar-left :is(small, li)")) == ["7 of 30", "Blushwort 6", "Moonclover 1"]
+  expect tab.count(css("#jar-left .cells span")) == 30
+    and tab.count(css("#jar-left .unfilled")) == 23
+  expect tab.texts(css("#jar-right :is(small, li, p)"))
+    == ["0 of 30", "16 drops from one flower pay extra."]
 }
 
-// The jar's floor is 102 pixels down, and each drop adds 2.46, so 19 drops come up to 55.
+// The jar's floor is 94 pixels down, and each drop adds 2.3, so 19 drops come up to 50.5.
 test "the honey rises as far as its drops reach" with test_tabs {
   set_time_limit(120s)
   tab = resume(7, [])
   play(tab, opening[0])
   wait(3s)
-  glass = css("#open-jar canvas")
-  expect tab.color_at(glass, 38.0, 53.0) == TestColor { r: 253, g: 252, b: 244, a: 255 }
+  glass = css("#jar-left canvas")
+  expect tab.color_at(glass, 38.0, 48.0) == TestColor { r: 253, g: 252, b: 244, a: 255 }
 
   // This is the mix of 15 Moonclover, 2 Sunspur, 1 Emberpoppy and 1 Fenstar.
-  expect tab.color_at(glass, 38.0, 56.0) == TestColor { r: 241, g: 210, b: 103, a: 255 }
+  expect tab.color_at(glass, 38.0, 51.0) == TestColor { r: 241, g: 210, b: 103, a: 255 }
 }

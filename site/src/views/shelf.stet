@@ -7,7 +7,7 @@ import ./jar_story { JarStory }
 pub view Shelf() {
   var taken_down: Jar? = none
 
-  // The last jar of the summer is sealed however little it holds.
+  // When the summer ends, the open jars are sealed however little they hold.
   live jars = fill_jars(session.poured).filter(jar => jar.is_full() or session.is_over)
 
   // The jar may have gone, if a new summer was begun in another tab.
