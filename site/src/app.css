@@ -6,9 +6,9 @@
 }
 
 aside {
-  display: grid;
+  display: flex;
+  flex-direction: column;
   grid-area: 1 / 2 / 3 / 3;
-  grid-template: auto 1fr / minmax(0, 1fr);
   gap: 10px;
 }
 

@@ -9,6 +9,7 @@ import ./views/bloom_chart { BloomChart }
 import ./views/controls { Controls }
 import ./views/masthead { Masthead }
 import ./views/meadow { MeadowView }
+import ./views/nectar { Nectar }
 import ./views/new_summer { NewSummerDialog }
 import ./views/open_jar { OpenJars }
 import ./views/save_notice { SaveNotice }
@@ -41,6 +42,10 @@ view Board() {
   <div class="board">
     <MeadowView/>
     <Controls/>
-    <aside><OpenJars/><ScoutPanel/></aside>
+    <aside>
+      <OpenJars/>
+      if session.is_waiting { <Nectar/> }
+      <ScoutPanel/>
+    </aside>
   </div>
 }

@@ -1,5 +1,5 @@
 import test_tabs { css, open_tab, wait }
-import ./player { diary_text, opening, place, play, resume }
+import ./player { opening, place, play, resume, send, two_jar_text }
 import ./rules/samples { plans_from }
 
 with test_tabs
@@ -43,13 +43,14 @@ test "the bees can't be sent until all are placed, and there are no more to plac
   expect tab.is_visible("Choose patches for your 5 bees.")
 }
 
-test "a double click plays only one week" {
+test "a double click sends the bees once, and doesn't pour" {
   set_time_limit(120s)
   tab = resume(7, [])
   place(tab, opening[0])
   tab.double_click("Send the bees")
   wait(3s)
-  expect tab.is_visible("Week 2")
+  expect tab.is_visible("Week 1")
+    and tab.stored(:local, "diary") == two_jar_text(7, opening[..1], [])
 }
 
 test "Same again leaves a new bee to place when the colony grows" {
@@ -102,20 +103,27 @@ test "a damaged save still gives a game that can be played" {
 test "nothing is given away until the dice have landed" {
   set_time_limit(120s)
   tab = resume(7, [])
-  play(tab, opening[0])
+  send(tab, opening[0])
   wait(500ms)
   expect tab.texts(css("#coins, #moonclover small, .controls p"))
     == ["0 coins", "Untried", "The bees are rolling…"]
+  expect not tab.is_visible("Pour")
   wait(2s)
+  expect tab.has_text(css("#moonclover small"), "About 8.0 · fresh")
+  expect tab.is_visible(
+    "19 drops gathered, 1 lost to crowding. Choose a jar for each flower, and pour."
+  )
+  tab.click("Pour")
   expect tab.is_visible("19 drops gathered, 1 lost to crowding. Choose patches for your 5 bees.")
 }
 
 test "someone who doesn't wait for the dice or the pouring loses nothing" {
   set_time_limit(120s)
   tab = resume(7, [])
-  play(tab, opening[0])
+  send(tab, opening[0])
+  place(tab, [:fenstar])
+  tab.click("Pour")
   play(tab, opening[1])
-  wait(1s)
   place(tab, [:fenstar])
   expect tab.texts(css("#date, #coins, .party")) == ["Week 3 of 20 · May", "134 coins", "1"]
 }
@@ -124,7 +132,8 @@ test "with less motion, a week is shown at once" {
   set_time_limit(120s)
   tab = resume(7, [])
   tab.set_reduced_motion(true)
-  play(tab, opening[0])
+  send(tab, opening[0])
+  tab.click("Pour")
   expect tab.texts(css("#coins")) == ["38 coins"]
 }
 
@@ -147,7 +156,7 @@ test "a new summer can be begun when nothing can be saved, and is saved once the
   expect tab.is_visible("Week 1")
   tab.set_storage_full(false)
   play(tab, opening[0])
-  expect tab.stored(:local, "diary") == diary_text(12, opening[..1])
+  expect tab.stored(:local, "diary") == two_jar_text(12, opening[..1], [[]])
 }
 
 test "the page fits a phone at the start, in the middle and at the end" {

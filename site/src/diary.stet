@@ -2,42 +2,59 @@
 // lets no other file of the page do that. This one only plays the weeks that are in the diary.
 import json { Json }
 import storage
-import ./rules/calendar { Week, week_count }
+import ./rules/calendar { Week }
 import ./rules/flowers { Flower }
 import ./rules/game { Game, Plan }
 import ./rules/meadow { Summer }
 import ./rules/pouring { Pouring }
 import ./session
 
-data Diary { summer: Summer, plans: List<Plan> = [] }
+// A save from when there was one jar has neither of the last two fields. So if just one of them is
+// missing, the save is damaged and not old.
+data Diary {
+  summer: Summer,
+  plans: List<Plan> = [],
+  open_jars: Int = 1,
+  pourings: List<Pouring>? = none,
+}
+
 Diary is Json
 
-const all_left = List.filled(week_count, Pouring())
+fn Diary.chosen(self) -> List<Pouring> {
+  @pourings else List.filled(if @open_jars == 1 { @plans.size } else { 0 }, Pouring())
+}
+
+fn Diary.replay(self) -> Game { Game.replay(@summer, @plans, @chosen()) }
 
 var first_summer = random_summer()
 
 live slot =
-  storage.slot("diary", Diary { summer: @first_summer }, on.outside_change: session.set_plan([]))
+  storage.slot("diary", Diary { summer: @first_summer }, on.outside_change: session.clear_choices())
 
-pub live game = Game.replay(@slot.value.summer, @slot.value.plans, all_left)
-live played_plans: List<Plan> = @slot.value.plans[..@game.weeks_played]
-pub live latest_plan: Plan = @played_plans.last() else []
+pub live game = @slot.value.replay()
+live flown_plans: List<Plan> = @slot.value.plans[..@game.weeks_flown]
+pub live latest_plan: Plan = @flown_plans.last() else []
 
 pub fn before_latest_week() -> Game {
-  Game.replay(@slot.value.summer, @played_plans[..max(0, @played_plans.size - 1)], all_left)
+  Game.replay(@game.summer(), @flown_plans[..max(0, @flown_plans.size - 1)], @game.pourings)
 }
 
 pub fn random_summer() -> Summer { 1 + Random.below(99_999) }
 
-pub fn begin(summer: Summer) -> Bool { save(Diary { summer }) }
+pub fn begin(summer: Summer) -> Bool { save(summer, [], []) }
 
-pub fn record_week(plan: Plan) -> Bool {
-  save(Diary { summer: @slot.value.summer, plans: @played_plans + [plan] })
+pub fn record_plan(plan: Plan) -> Bool {
+  save(@game.summer(), @flown_plans + [plan], @game.pourings)
+}
+
+pub fn record_pouring(pouring: Pouring) -> Bool {
+  save(@game.summer(), @flown_plans, @game.pourings + [pouring])
 }
 
 // A tab that was frozen may have missed another's saves. Then this returns false, and the game
 // catches up with what was saved.
-fn save(wanted: Diary) -> Bool {
+fn save(summer: Summer, plans: List<Plan>, pourings: List<Pouring>) -> Bool {
+  wanted = Diary { summer, plans, open_jars: 2, pourings }
   is_news = look_for_loss()
   shown = copy @slot.value
   is_accepted = @slot.change(saved => {
@@ -85,10 +102,14 @@ fn look_for_loss() -> Bool {
 
 fn loss_in(text: Str) -> Loss? {
   saved = json.try_decode<Diary>(text) else return :whole(is_new_summer: @slot.found is none)
-  resumed = Game.replay(saved.summer, saved.plans, all_left)
+  resumed = saved.replay()
+  is_all_used =
+    resumed.weeks_flown == saved.plans.size and resumed.pourings.starts_with(saved.chosen())
 
-  // An unknown field is skipped, so if the word "plans" is damaged, its weeks aren't read at all.
+  // An unknown field is skipped, so if the word "plans" or "pourings" is damaged, its list isn't
+  // read at all.
   has_unread_weeks = saved.plans.is_empty() and Flower.all.any(flower => text.contains(flower.name))
-  if resumed.weeks_played == saved.plans.size and not has_unread_weeks { return none }
+  has_unread_pourings = saved.pourings is none and saved.open_jars != 1
+  if is_all_used and not has_unread_weeks and not has_unread_pourings { return none }
   :part(resumed.week())
 }

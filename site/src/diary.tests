@@ -1,17 +1,9 @@
-import test_tabs { BrowserTab, css, open_blank_tab, open_tab, wait }
-import ./player { diary_text, opening, place, play, resume }
+import test_tabs { BrowserTab, css, open_tab, wait }
+import ./player { diary_text, open_save, opening, place, play, resume, send, two_jar_text }
 import ./rules/samples { plans_from }
 
 const unreadable = "Your saved game couldn’t be read, so this is a new summer."
 const cut_short = "Part of your saved game couldn’t be used."
-
-fn open_save(text: Str, address: Str = "/") -> BrowserTab {
-  tab = open_blank_tab()
-  tab.set_frame_rate(2)
-  tab.store(:local, "diary", text)
-  tab.visit(address)
-  tab
-}
 
 fn notices(tab: BrowserTab) -> List<Text> { tab.texts(css("#save-notice p")) }
 
@@ -34,7 +26,7 @@ test "a tab that has fallen behind catches up, and doesn't play a recorded week 
   tab = resume(7, [])
   newer = diary_text(each(7, 8), opening)
   tab.store(:local, "diary", newer, is_heard: false)
-  play(tab, opening[1])
+  send(tab, opening[1])
   expect tab.stored(:local, "diary") == newer
   expect tab.texts(css("#date, .party")) == ["Week 4 of 20 · May"]
 
@@ -55,7 +47,7 @@ test "a tab that has fallen behind doesn't clear a game that it never showed" wi
   expect tab.is_visible("The game has moved on in another tab, so nothing was cleared.")
 
   tab.click("Begin")
-  expect tab.stored(:local, "diary") == diary_text(12, []) and tab.count(css("dialog")) == 0
+  expect tab.stored(:local, "diary") == two_jar_text(12, [], []) and tab.count(css("dialog")) == 0
 }
 
 test "a save that can't be read is announced, until a week is saved in its place" with test_tabs {
@@ -65,8 +57,10 @@ test "a save that can't be read is announced, until a week is saved in its place
   expect tab.is_visible("Week 1") and notices(tab) == [unreadable]
   expect tab.stored(:local, "diary") == "honey"
 
-  play(tab, opening[0])
+  send(tab, opening[0])
   expect notices(tab) == [] and tab.stored(:local, "diary.unread") == "honey"
+  wait(1s)
+  tab.click("Pour")
   tab.reload()
   expect tab.is_visible("Week 2") and notices(tab) == []
 }
@@ -131,7 +125,7 @@ fn come_upon(text: Str, arrival: Arrival) -> BrowserTab {
   tab.set_frame_rate(2)
   expect notices(tab) == []
   tab.store(:local, "diary", text, is_heard: arrival == :other_tab)
-  if arrival != :other_tab { play(tab, opening[0]) }
+  if arrival != :other_tab { send(tab, opening[0]) }
   tab
 }
 
@@ -150,8 +144,11 @@ test "however a tab comes upon a damaged save, it says so" with test_tabs {
     expect notices(tab) == [unreadable]
   }
 
-  if arrival == :link { expect tab.stored(:local, "diary") == diary_text(9, []) }
-  play(tab, opening[0])
+  if arrival == :link {
+    expect tab.stored(:local, "diary") == two_jar_text(9, [], [])
+  }
+
+  if tab.is_visible("Pour") { tab.click("Pour") } else { send(tab, opening[0]) }
   expect notices(tab) == []
 }
 

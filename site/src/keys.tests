@@ -9,6 +9,8 @@ test "a week can be played from the keyboard, but not early or twice" {
   tab = resume(7, [])
   for key in ["3", "s", "c", "1", "1", "2", "4", "6", "s", "s", "f", "s"] { tab.press(key) }
   wait(3s)
+  tab.click("Pour")
+  wait(3s)
   expect tab.texts(css("#date, #coins")) == ["Week 2 of 20 · May", "38 coins"]
   tab.press("a")
   expect tab.texts(css(".party")) == ["2", "1", "1", "1"]

@@ -1,27 +1,30 @@
-// The game that's on the screen, and the bees that have been placed for the coming week.
+// The game that's on the screen, and the choices of patches and jars that aren't saved yet.
 import ./diary
 import ./rules/calendar { workers_in }
 import ./rules/flowers { Flower }
 import ./rules/game { Plan }
-import ./rules/honey { Drop, earnings }
+import ./rules/honey { Drop, Side, earnings }
 import ./rules/meadow { Summer }
+import ./rules/pouring { Pouring, flowers_in, side_for }
 import ./rules/scout
 
 const rolling_time = 900ms
 const time_a_drop = 45ms
 
-// A week is settled and saved as soon as the bees are sent. The stages only delay showing it, so
-// they can be cut short at any moment.
-type Stage = planning | rolling(since: Moment) | pouring(drops_to_come: Int)
+// Sending the bees and pouring are each settled and saved at once. The stages only delay showing
+// them, so they can be cut short at any moment.
+type Stage = choosing | rolling(since: Moment) | pouring(drops_to_come: Int)
 
-var stage = Stage.planning
+var stage = Stage.choosing
 pub var plan: Plan = []
+pub var sent_right: Pouring = []
 
 pub live is_rolling = @stage is :rolling(_)
 pub live game = if @is_rolling { diary.before_latest_week() } else { diary.game }
-pub live latest_rolls = diary.game.rolls.filter(roll => roll.week == diary.game.weeks_played - 1)
-pub live readings = scout.read_patches(@game.rolls, @game.weeks_played)
-pub live ending = if @stage is :planning { @game.ending() } else { none }
+pub live latest_rolls = diary.game.rolls.filter(roll => roll.week == diary.game.weeks_flown - 1)
+pub live readings = scout.read_patches(@game.rolls, @game.weeks_flown)
+pub live ending = if @stage is :choosing { @game.ending() } else { none }
+pub live is_waiting = @game.is_waiting()
 pub live is_over = @ending is not none
 
 live drops_to_come = if @stage is :pouring(count) { count } else { 0 }
@@ -30,17 +33,17 @@ pub live coins = earnings(@poured)
 
 pub live workers = @game.week().map(week => workers_in(week)) else 0
 pub live advice: Plan = @game.week().map(week => scout.advise(@game.rolls, week)) else []
-pub live can_plan = @workers > 0 and not @is_rolling
-pub live can_repeat = not diary.latest_plan.is_empty()
+pub live can_plan = @workers > 0 and not @is_rolling and not @is_waiting
+pub live can_repeat = not diary.latest_plan.is_empty() and not @is_waiting
 pub live bees_out = if @is_rolling { diary.latest_plan } else { @plan }
-pub live idle_bees = @workers - @plan.size
+pub live idle_bees = if @is_waiting { 0 } else { @workers - @plan.size }
 pub live is_ready = @idle_bees == 0 and not @plan.is_empty()
 
 // Returns false, and catches up instead, if another tab has saved a game that this one hasn't
 // shown.
 pub fn begin(summer: Summer) -> Bool {
   has_begun = diary.begin(summer)
-  set_plan([])
+  clear_choices()
   has_begun
 }
 
@@ -52,11 +55,17 @@ pub fn tumble() -> F64 {
   (1.0 - F64((Clock.now() - since).ms()) / F64(rolling_time.ms())).clamp(0.0, 1.0)
 }
 
-// Any bees beyond those that the hive has are left out.
+pub fn clear_choices() {
+  set_plan([])
+  @sent_right = []
+}
+
+// Any bees beyond those that the hive has are left out, and so are all of them while nectar waits.
 pub fn set_plan(take wanted: Plan) {
-  show_week.stop()
-  @stage = :planning
-  wanted.truncate(@workers)
+  show_rolls.stop()
+  show_pouring.stop()
+  @stage = :choosing
+  wanted.truncate(if @is_waiting { 0 } else { @workers })
   @plan = wanted
 }
 
@@ -79,20 +88,42 @@ pub fn follow_scout() {
 pub fn send_bees() {
   if not @is_ready { return }
 
-  is_recorded = diary.record_week(@plan)
-  set_plan([])
-  if is_recorded and not prefers_stillness() { show_week() }
+  is_recorded = diary.record_plan(@plan)
+  clear_choices()
+  if is_recorded and not prefers_stillness() { show_rolls() }
 }
 
-action show_week() {
+// A flower that brought no drops has no jar to choose.
+pub fn choose_jar(flower: Flower, side: Side) {
+  @sent_right = flowers_in(@game.waiting).filter(other => {
+    (if other == flower { side } else { side_for(@sent_right, other) }) == :right
+  })
+}
+
+pub fn pour() {
+  if not @is_waiting { return }
+
+  drops = @game.waiting.size
+  is_recorded = diary.record_pouring(@sent_right)
+  clear_choices()
+  if is_recorded and not prefers_stillness() { show_pouring(drops) }
+}
+
+action show_rolls() {
   restart if running
 
   @stage = :rolling(Clock.now())
   await sleep(rolling_time)
-  for count in reverse 0..@latest_rolls.sum(roll => roll.nectar()) {
+  @stage = :choosing
+}
+
+action show_pouring(drops: Int) {
+  restart if running
+
+  for count in reverse 0..drops {
     @stage = :pouring(count)
     await sleep(time_a_drop)
   }
 
-  @stage = :planning
+  @stage = :choosing
 }

@@ -57,7 +57,10 @@ pub fn jars_by_hand(
 
 fn value_by_hand(jar: [Roll], week: Int) -> Int {
   most = lead_by_hand(jar).1
-  if week == 19 { return jar.size * (if most >= 24 { 4 } else if most >= 16 { 3 } else { 2 }) }
+  if week == 19 {
+    return jar.size * (if most >= 24 { 4 } else if most >= 16 { 3 } else { 2 })
+  }
+
   jar.size * (if jar.size - most <= 6 { 4 } else if jar.size - most <= 14 { 3 } else { 2 })
 }
 

@@ -16,6 +16,7 @@ pub view Controls() {
 
 fn prompt() -> Text {
   if session.is_rolling { return "The bees are rolling…" }
+  if session.is_waiting { return "{harvest()}Choose a jar for each flower, and pour." }
   if session.workers == 0 { return "{harvest()}That was the last flight." }
 
   match session.idle_bees {

@@ -40,7 +40,7 @@ view Patch(reading: Reading) {
     ></button>
     <div class="sign">
       <strong><FlowerName flower={@flower}/></strong>
-      <News reading={reading} weeks_played={session.game.weeks_played}/>
+      <News reading={reading} weeks_flown={session.game.weeks_flown}/>
       if @bees > 0 {
         <button
           class="plain party"
@@ -56,10 +56,10 @@ view Patch(reading: Reading) {
   </div>
 }
 
-view News(reading: Reading, weeks_played: Int) {
+view News(reading: Reading, weeks_flown: Int) {
   <small>
     if (reading.estimate(), reading.last_visit) is (some(estimate), some(last_visit)) {
-      age = weeks_played - last_visit
+      age = weeks_flown - last_visit
       "About {estimate.to_fixed(1)} "
       <span class="dot">"· "</span>
       <span class="age">

@@ -20,7 +20,7 @@ task follow_link {
     return
   }
 
-  if session.game.weeks_played == 0 and session.begin(summer) { return }
+  if session.game.weeks_flown == 0 and session.begin(summer) { return }
   if summer != session.game.summer() { @proposed = summer }
 }
 
@@ -58,7 +58,7 @@ view Chooser(suggestion: Summer) {
         <input inputmode="numeric" value={edit @choice}/>
         <small>"From 1 to 99999. The same number always has the same blooms."</small>
       </label>
-      if session.game.weeks_played > 0 {
+      if session.game.weeks_flown > 0 {
         <p>"This clears the shelf from summer no. {session.game.summer()}."</p>
       }
       <footer>

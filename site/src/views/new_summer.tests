@@ -1,5 +1,5 @@
 import test_tabs { css, open_blank_tab }
-import ../player { diary_text, opening, place, play, resume }
+import ../player { diary_text, opening, open_save, place, resume, send, two_jar_text }
 import ../rules/samples { plans_from }
 
 with test_tabs
@@ -21,13 +21,13 @@ test "a new summer can be canceled, and needs a proper number" {
 test "a new summer starts clean, even if the dice are still rolling" {
   set_time_limit(120s)
   tab = resume(7, opening[..2])
-  play(tab, opening[2])
+  send(tab, opening[2])
   tab.click("New summer")
   tab.type(css("dialog input"), "12")
   tab.click("Begin")
   expect tab.texts(css("#date, #coins, .controls p, #shelf button"))
     == ["Week 1 of 20 · May", "0 coins", "Choose patches for your 5 bees."]
-  expect tab.stored(:local, "diary") == diary_text(12, [])
+  expect tab.stored(:local, "diary") == two_jar_text(12, [], [])
 }
 
 test "a friend who opens the link gets the same summer, unplayed" {
@@ -38,7 +38,7 @@ test "a friend who opens the link gets the same summer, unplayed" {
 
   friend = open_blank_tab(browser: "friend")
   friend.visit("/?summer=7")
-  expect friend.stored(:local, "diary") == diary_text(7, [])
+  expect friend.stored(:local, "diary") == two_jar_text(7, [], [])
   expect friend.address() == "/"
 }
 
@@ -52,4 +52,11 @@ test "a link doesn't wipe out a game that's under way" {
   }
 
   expect tab.value(css("dialog input")) == "9"
+}
+
+test "a link doesn't wipe out the first week's nectar either" {
+  set_time_limit(120s)
+  waiting = two_jar_text(7, opening[..1], [])
+  tab = open_save(waiting, address: "/?summer=9")
+  expect tab.count(css("dialog")) == 1 and tab.stored(:local, "diary") == waiting
 }

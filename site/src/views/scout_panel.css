@@ -1,5 +1,6 @@
 section {
   display: grid;
+  flex: auto;
   grid-template: auto auto 1fr auto / minmax(0, 1fr);
   gap: 6px;
 }

@@ -17,8 +17,10 @@ pub view ScoutPanel() {
         "Follow her advice"
       </button>
     </header>
-    <p class="speech">{speech(session.readings, session.advice)}</p>
-    if session.game.weeks_played == 0 { <Primer/> } else { <Notebook/> }
+    if not session.is_waiting {
+      <p class="speech">{speech(session.readings, session.advice)}</p>
+      if session.game.weeks_played == 0 { <Primer/> } else { <Notebook/> }
+    }
   </section>
 }
 

@@ -33,6 +33,7 @@ test "someone who follows the scout's bees, and pours it all left, earns less th
   for _ in 0..20 {
     tab.click("Follow her advice")
     tab.click("Send the bees")
+    tab.click("Pour")
   }
 
   expect tab.texts(css("#takings dd"))[..2] == ["1,580", "1,725"]
