@@ -114,6 +114,111 @@ test "wherever a save is cut off or has a byte spoiled, the keeper is told of th
   }
 }
 
+test "wherever a save's pourings are cut off or spoiled, the keeper is told or loses nothing"
+    with test_tabs {
+  set_time_limit(240s)
+  sound = two_jar_text(7, opening[..1], [[:sunspur]])
+  marker = sound.find_bytes("open_jars") else panic("it should be a two-jar save")
+  tab = resume(7, [])
+  for at in marker..sound.size {
+    tab.store(:local, "diary", sound[..at])
+    expect notices(tab).size == 1
+    tab.store(:local, "diary", sound)
+    expect notices(tab) == []
+
+    // The pourings can be used without the word "open_jars".
+    tab.store(:local, "diary", "{sound[..at]}x{sound[at + 1..]}")
+    if at < marker + 9 {
+      expect notices(tab) == [] and tab.texts(css("#jar-right li")) == ["Sunspur 2"]
+    } else {
+      expect notices(tab).size == 1
+    }
+  }
+}
+
+test "a save from when there was one jar opens poured left, and can be played on" with test_tabs {
+  set_time_limit(120s)
+  tab = resume(7, opening)
+  expect tab.texts(css("#date b, #coins, #open-jars :is(small, li), #nectar, #save-notice"))
+    == ["Week 4", "216 coins", "3 of 30", "Sunspur 3", "0 of 30"]
+  expect tab.is_visible("Jar 1: Prize Moonclover, 120 coins")
+  expect tab.is_visible("Jar 2: Mostly Moonclover, 90 coins")
+
+  send(tab, opening[0])
+  expect tab.stored(:local, "diary") == two_jar_text(7, opening + [opening[0]], [[], [], []])
+}
+
+test "a pouring that can't be used leaves its week's nectar waiting" with test_tabs {
+  set_time_limit(120s)
+
+  // No bee went to Duskbell.
+  cases: List<(Int, List<Pouring>, Int, Int)> = [
+    (3, [[:duskbell], [], []], 1, 0),
+    (3, [[:fenstar], [:blushwort, :duskbell], []], 2, 38),
+    (3, [[:fenstar]], 2, 38),
+    (2, [[:fenstar], [:duskbell]], 2, 38),
+  ]
+  tab = resume(7, [])
+  for (weeks, pourings, week, coins) in cases {
+    tab.store(:local, "diary", two_jar_text(7, opening[..weeks], pourings))
+    expect tab.texts(css("#date b, #coins")) == ["Week {week}", "{coins} coins"]
+    expect notices(tab) == ["{cut_short} It resumes at week {week}."]
+
+    tab.click("Pour")
+    expect notices(tab) == []
+    expect tab.stored(:local, "diary")
+      == two_jar_text(7, opening[..week], pourings[..week - 1] + [Pouring()])
+  }
+}
+
+test "a misnamed list of pourings isn't taken for a save from when there was one jar"
+    with test_tabs {
+  set_time_limit(120s)
+  tab = open_save(two_jar_text(7, opening, [[], [], []]).replace("pourings", "pouring"))
+  expect notices(tab) == ["{cut_short} It resumes at week 1."] and tab.is_visible("Pour")
+}
+
+test "a pouring with no nectar to pour is announced" with test_tabs {
+  set_time_limit(120s)
+  dry: Plan = List.filled(5, Flower.blushwort)
+  tab = resume(1, [])
+  for text in [two_jar_text(1, [dry, dry], [[:blushwort]]), two_jar_text(1, [dry], [[], []])] {
+    tab.store(:local, "diary", text)
+    expect tab.is_visible("Week 2") and notices(tab) == ["{cut_short} It resumes at week 2."]
+  }
+}
+
+test "the same nectar waits in every tab, and is poured just once" with test_tabs {
+  set_time_limit(120s)
+  first = resume(7, [])
+  second = open_tab("/")
+  second.set_frame_rate(2)
+  send(first, opening[0])
+  wait(1s)
+  expect second.texts(css(".load")).size == 4 and second.screen() == first.screen()
+
+  // The first tab's choice is overtaken, and isn't carried into the next week.
+  first.click("Moonclover right")
+  second.click("Sunspur right")
+  second.click("Pour")
+  send(second, opening[1])
+  wait(1s)
+  expect first.texts(css("#jar-right li, #nectar [aria-pressed=true]"))
+    == ["Sunspur 2", "Left", "Left"]
+}
+
+test "a tab that has fallen behind doesn't pour a week that's been poured" with test_tabs {
+  set_time_limit(120s)
+  tab = open_save(two_jar_text(7, opening[..1], []))
+  newer = two_jar_text(7, opening[..2], [[:sunspur]])
+  tab.click("Moonclover right")
+  tab.store(:local, "diary", newer, is_heard: false)
+  tab.click("Pour")
+  expect tab.stored(:local, "diary") == newer
+  expect tab.texts(css("#date b, #jar-right li, #nectar [aria-pressed=true]"))
+    == ["Week 2", "Sunspur 2", "Left", "Left"]
+}
+
 // The ways in which a tab can come upon a save.
 type Arrival = visit | link | other_tab | frozen_tab | frozen_newcomer
 
