@@ -1,17 +1,44 @@
-// The nectar that's waiting, and the choice of a jar for each flower's.
+// The nectar that's waiting, the choice of a jar for each flower's, and what would come of it.
+import ../rules/calendar { week_count }
 import ../rules/flowers { Flower }
-import ../rules/honey { Side }
-import ../rules/pouring { drops_from, flowers_in, side_for }
+import ../rules/honey { Side, earnings, open_jar }
+import ../rules/pouring { drops_from, flowers_in, jars_after, pour_out, side_for }
 import ../session
+import ./jar { Shares }
 import ./swatch { FlowerName }
 
 pub view Nectar() {
+  live game = session.game
+  live after = @game.drops + pour_out(@game.waiting, session.sent_right, @game.drops)
+
+  // The last pouring of the summer seals the open jars too.
+  live sealed = jars_after(@game.waiting, session.sent_right, @game.drops)
+    .filter(jar => jar.is_full() or @game.weeks_flown == week_count)
+
   <section id="nectar" class="panel" aria-label="The waiting nectar">
     <ul class="choices">
-      for flower in flowers_in(session.game.waiting) { <Choice flower={flower}/> }
+      for flower in flowers_in(@game.waiting) { <Choice flower={flower}/> }
     </ul>
+    <div class="preview">
+      for side in Side.all {
+        jar = open_jar(@after, side)
+        <div id="preview-{side.name}">
+          <p>"{side.title} would hold " <b>{jar.drops.size}</b></p>
+          <Shares jar={jar}/>
+        </div>
+      }
+    </div>
+    <div id="seals">
+      if @sealed.is_empty() { <p>"Nothing would be sealed."</p> }
+      for i, jar in @sealed key i {
+        <p>"Would seal " <b>{jar.name()}</b> " at {jar.price()} coins."</p>
+      }
+    </div>
     <footer>
       <button class="primary" on.click={session.pour()}>"Pour"</button>
+      <p id="coins-after" role="status">
+        <b>{earnings(@after).with_commas()}</b> " coins afterwards"
+      </p>
     </footer>
   </section>
 }

@@ -1,5 +1,5 @@
 import test_tabs { BrowserTab, css, wait }
-import ../player { opening, place, play, resume, send }
+import ../player { open_save, opening, place, play, resume, send, two_jar_text }
 
 with test_tabs
 
@@ -69,4 +69,33 @@ test "a week with no drops goes straight on to the next" {
   tab.reload()
   expect tab.is_visible("Week 3") and tab.count(css("#nectar, #save-notice")) == 0
   expect tab.has_text(css("#jar-right"), "Moonclover")
+}
+
+fn preview(tab: BrowserTab) -> List<Text> { tab.texts(css("#nectar :is(p, .recipe li)")) }
+
+test "the preview follows the choices, while the jars and the purse stay as they are" {
+  set_time_limit(120s)
+  tab = open_save(two_jar_text(7, opening, [[], []]))
+  before = standing(tab)
+  expect before == ["Week 3", "134 coins", "7 of 30", "Blushwort 6", "Moonclover 1", "0 of 30"]
+  expect tab.texts(css(".load")) == ["Moonclover 17 drops", "Sunspur 4 drops", "Blushwort 5 drops"]
+  expect preview(tab) == [
+    "Left would hold 3",
+    "Sunspur 3",
+    "Right would hold 0",
+    "Would seal Mostly Moonclover at 90 coins.",
+    "216 coins afterwards",
+  ]
+
+  for choice in ["Moonclover right", "Sunspur right", "Blushwort right", "Moonclover left"] {
+    tab.click(choice)
+  }
+
+  expect tab.texts(css("#nectar [aria-pressed=true]")) == ["Left", "Right", "Right"]
+  expect standing(tab) == before
+  expect preview(tab) == [
+    "Left would hold 24", "Moonclover 18", "Blushwort 6",
+    "Right would hold 9", "Blushwort 5", "Sunspur 4",
+    "Nothing would be sealed.", "210 coins afterwards",
+  ]
 }

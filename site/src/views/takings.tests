@@ -1,6 +1,7 @@
-import test_tabs { css, wait }
-import ../player { play, resume }
-import ../rules/samples { plans_from }
+import test_tabs { BrowserTab, css, wait }
+import ../player { open_save, play, resume, two_jar_text }
+import ../rules/samples { plans_from, scouts_game, scouts_plans }
+import ../rules/flowers { Flower }
 
 test "the verdict says who came out ahead" {
   expect verdict(99, 100, 200) == "The scout beat you by 1 coin."
@@ -38,4 +39,69 @@ test "someone who follows the scout's bees, and pours it all left, earns less th
 
   expect tab.texts(css("#takings dd"))[..2] == ["1,580", "1,725"]
   expect tab.has_text(css("#takings"), "The scout beat you by 145 coins.")
+}
+
+fn shelf(tab: BrowserTab) -> List<Text> {
+  List.filled_by(
+    tab.count(css("#shelf button")),
+    i => tab.name_of(css("#shelf button:nth-of-type({i + 1})")),
+  )
+}
+
+test "the summer ends only with week 20's pouring, which shelves both open jars" with test_tabs {
+  set_time_limit(120s)
+  pourings = scouts_game(7).pourings
+  tab = open_save(two_jar_text(7, scouts_plans(7)[..19], pourings[..19]))
+  tab.click("Follow her advice")
+  tab.click("Send the bees")
+  for _ in 0..2 {
+    wait(3s)
+    expect tab.texts(css("#date b, #coins, .load, #blooms, #takings"))
+      == ["Week 20", "1,662 coins", "Emberpoppy 16 drops"]
+    tab.reload()
+  }
+
+  expect pourings[19].is_empty()
+  expect tab.texts(css("#seals p, #coins-after")) == [
+    "Would seal Prize Emberpoppy at 120 coins.",
+    "Would seal Plain Emberpoppy at 30 coins.",
+    "Would seal Mostly Sunspur at 75 coins.",
+    "1,725 coins afterwards",
+  ]
+  tab.click("Pour")
+  wait(3s)
+  expect tab.texts(css("#takings :is(h2, dd)"))
+    == ["16 jars from summer no. 7", "1,725", "1,725", "2,042"]
+  expect shelf(tab)[13..] == [
+    "Jar 14: Prize Emberpoppy, 120 coins",
+    "Jar 15: Plain Emberpoppy, 30 coins",
+    "Jar 16: Mostly Sunspur, 75 coins",
+  ]
+}
+
+test "pouring everything right gives the same shelf as pouring it left" with test_tabs {
+  set_time_limit(120s)
+  plans = scouts_plans(7)
+  rolls = scouts_game(7).rolls.filter(roll => roll.nectar() > 0)
+  all_right = List.filled_by(20, week => {
+    Flower.all.filter(flower => rolls.any(roll => roll.week == week and roll.flower == flower))
+  })
+
+  tab = open_save(two_jar_text(7, plans, all_right))
+  expect tab.texts(css("#takings dd")) == ["1,580", "1,725", "2,042"]
+  expect shelf(tab) == shelf(resume(7, plans, browser: "left"))
+}
+
+test "an open jar that ends empty isn't shelved" with test_tabs {
+  set_time_limit(120s)
+  tab = open_save(two_jar_text(4242, scouts_plans(4242), scouts_game(4242).pourings))
+  expect tab.texts(css("#takings :is(h2, dd), #blooms p")) == [
+    "14 jars from summer no. 4242",
+    "1,464",
+    "1,464",
+    "1,863",
+    "Your bees missed 6 of the 29 weeks of bloom.",
+  ]
+  expect shelf(tab)[12..]
+    == ["Jar 13: Prize Moonclover, 120 coins", "Jar 14: Plain Fenstar, 54 coins"]
 }
