@@ -1,5 +1,5 @@
 import test_tabs { BrowserTab, css, wait }
-import ./player { diary_text, opening, resume }
+import ./player { diary_text, open_save, opening, resume, two_jar_text }
 import ./rules/samples { plans_from }
 
 with test_tabs
@@ -7,9 +7,10 @@ with test_tabs
 test "a week can be played from the keyboard, but not early or twice" {
   set_time_limit(120s)
   tab = resume(7, [])
-  for key in ["3", "s", "c", "1", "1", "2", "4", "6", "s", "s", "f", "s"] { tab.press(key) }
+  for key in ["3", "s", "c", "1", "1", "2", "4", "6", "s", "s", "f", "s", "p"] { tab.press(key) }
   wait(3s)
-  tab.click("Pour")
+  expect tab.texts(css("#date, #coins")) == ["Week 1 of 20 · May", "0 coins"]
+  for key in ["p", "p"] { tab.press(key) }
   wait(3s)
   expect tab.texts(css("#date, #coins")) == ["Week 2 of 20 · May", "38 coins"]
   tab.press("a")
@@ -31,7 +32,7 @@ test "the keys can't play a twenty-first week" {
   set_time_limit(120s)
   tab = resume(7, plans_from([:blushwort]))
   saved = tab.stored(:local, "diary")
-  for key in ["a", "s", "f", "s", "1", "s"] { tab.press(key) }
+  for key in ["a", "s", "f", "s", "1", "s", "p"] { tab.press(key) }
   expect tab.stored(:local, "diary") == saved and tab.is_visible("Summer’s end")
 }
 
@@ -64,4 +65,25 @@ test "a key does just what its button does, which is nothing while that's disabl
     if tabs[1].is_enabled(button) { tabs[1].click(button) }
     expect outcome(tabs[0]) == outcome(tabs[1])
   }
+}
+
+test "while nectar waits, a number switches its flower's jar, and only P pours" {
+  set_time_limit(120s)
+  waiting = two_jar_text(7, opening, [[], []])
+  tab = open_save(waiting)
+
+  // Emberpoppy and Fenstar brought nothing.
+  for key in ["1", "2", "4", "5", "6", "4", "a", "c", "s"] { tab.press(key) }
+  expect tab.texts(css("#nectar [aria-pressed=true], .party")) == ["Right", "Left", "Right"]
+  expect tab.stored(:local, "diary") == waiting
+
+  tab.press("f")
+  expect tab.texts(css("#nectar [aria-pressed=true]")) == ["Left", "Right", "Right"]
+  expect tab.texts(css("#coins, #seals, #coins-after"))
+    == ["134 coins", "Nothing would be sealed.", "210 coins afterwards"]
+
+  tab.press("p")
+  wait(3s)
+  expect tab.texts(css("#coins, #open-jars small")) == ["210 coins", "24 of 30", "9 of 30"]
+  expect tab.stored(:local, "diary") == two_jar_text(7, opening, [[], [], [:sunspur, :blushwort]])
 }

@@ -33,7 +33,9 @@ pub live coins = earnings(@poured)
 
 pub live workers = @game.week().map(week => workers_in(week)) else 0
 pub live advice: Plan = @game.week().map(week => scout.advise(@game.rolls, week)) else []
-pub live can_plan = @workers > 0 and not @is_rolling and not @is_waiting
+pub live pouring_advice: Pouring =
+  @game.week().map(week => scout.advise_pouring(@game.waiting, @game.drops, week)) else []
+pub live can_follow = @workers > 0 and not @is_rolling
 pub live can_repeat = not diary.latest_plan.is_empty() and not @is_waiting
 pub live bees_out = if @is_rolling { diary.latest_plan } else { @plan }
 pub live idle_bees = if @is_waiting { 0 } else { @workers - @plan.size }
@@ -82,7 +84,8 @@ pub fn repeat_last_week() {
 
 // While the dice are rolling, the advice on show is still last week's.
 pub fn follow_scout() {
-  if @can_plan { set_plan(@advice) }
+  if not @can_follow { return }
+  if @is_waiting { @sent_right = @pouring_advice } else { set_plan(@advice) }
 }
 
 pub fn send_bees() {
@@ -98,6 +101,10 @@ pub fn choose_jar(flower: Flower, side: Side) {
   @sent_right = flowers_in(@game.waiting).filter(other => {
     (if other == flower { side } else { side_for(@sent_right, other) }) == :right
   })
+}
+
+pub fn switch_jar(flower: Flower) {
+  choose_jar(flower, if @sent_right.has(flower) { :left } else { :right })
 }
 
 pub fn pour() {

@@ -2,6 +2,8 @@
 import ../paint/charts { paint_notes }
 import ../rules/flowers { Flower }
 import ../rules/game { bees_at }
+import ../rules/honey { Drop }
+import ../rules/pouring { flowers_in }
 import ../rules/rolls { Roll, mean_roll }
 import ../rules/scout { Reading, favorite }
 import ../session
@@ -13,11 +15,13 @@ pub view ScoutPanel() {
   <section id="scout" class="panel">
     <header>
       <h2>"The scout"</h2>
-      <button class="small" disabled={not session.can_plan} on.click={session.follow_scout()}>
+      <button class="small" disabled={not session.can_follow} on.click={session.follow_scout()}>
         "Follow her advice"
       </button>
     </header>
-    if not session.is_waiting {
+    if session.is_waiting {
+      <p class="speech">{pouring_speech(session.pouring_advice, session.game.waiting)}</p>
+    } else {
       <p class="speech">{speech(session.readings, session.advice)}</p>
       if session.game.weeks_played == 0 { <Primer/> } else { <Notebook/> }
     }
@@ -89,6 +93,12 @@ fn speech(readings: [Reading], advice: [Flower]) -> Text {
   }
 
   sentences.join(" ")
+}
+
+fn pouring_speech(right: [Flower], waiting: [Drop]) -> Text {
+  if right.is_empty() { return "I’d pour it all left." }
+  if right == flowers_in(waiting) { return "I’d pour it all right." }
+  "I’d pour {listed(right.map(flower => "{flower.title}"))} right, and the rest left."
 }
 
 fn party(flower: Flower, advice: [Flower]) -> Text {

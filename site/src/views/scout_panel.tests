@@ -1,6 +1,6 @@
 import test_tabs { BrowserTab, css, wait }
-import ../player { opening, place, play, resume }
-import ../rules/samples { poured_left }
+import ../player { open_save, opening, place, play, resume, two_jar_text }
+import ../rules/samples { drops_of, poured_left }
 import ../rules/scout { read_patches }
 
 with test_tabs
@@ -30,6 +30,23 @@ test "the scout names every patch that she'd send a bee to" {
   expect speech(readings, [:fenstar, :sunspur, :blushwort, :sunspur, :moonclover])
     == "The best I know is Moonclover (send 1). It’s worth another visit to "
       + "Sunspur (send 2), Blushwort (send 1) and Fenstar (send 1)."
+}
+
+test "the scout says how she'd pour, and following her selects that in place of any other choice" {
+  set_time_limit(120s)
+  tab = open_save(two_jar_text(7, opening[..1], []))
+  expect tab.texts(css(".speech")) == ["I’d pour it all left."]
+
+  tab.store(:local, "diary", two_jar_text(7, opening, [[], []]))
+  expect tab.texts(css(".speech")) == ["I’d pour Sunspur and Blushwort right, and the rest left."]
+  tab.click("Moonclover right")
+  tab.click("Follow her advice")
+  expect tab.texts(css("#date b, #nectar [aria-pressed=true]"))
+    == ["Week 3", "Left", "Right", "Right"]
+}
+
+test "the scout speaks of no rest when there's none" {
+  expect pouring_speech([:sunspur], drops_of([(:sunspur, 3, :left)])) == "I’d pour it all right."
 }
 
 fn opacity_at(tab: BrowserTab, week: Int, face: F64) -> Int {

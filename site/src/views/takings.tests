@@ -26,19 +26,18 @@ test "the last week ends the summer, and the unfinished jar joins the shelf" wit
   expect tab.count(css("#blooms")) == 1
 }
 
-test "someone who follows the scout's bees, and pours it all left, earns less than she does"
-    with test_tabs {
+test "someone who follows the scout all summer earns what she's said to" with test_tabs {
   set_time_limit(120s)
   tab = resume(7, [])
   tab.set_reduced_motion(true)
   for _ in 0..20 {
-    tab.click("Follow her advice")
-    tab.click("Send the bees")
-    tab.click("Pour")
+    for button in ["Follow her advice", "Send the bees", "Follow her advice", "Pour"] {
+      tab.click(button)
+    }
   }
 
-  expect tab.texts(css("#takings dd"))[..2] == ["1,580", "1,725"]
-  expect tab.has_text(css("#takings"), "The scout beat you by 145 coins.")
+  expect tab.texts(css("#takings dd"))[..2] == ["1,725", "1,725"]
+  expect tab.has_text(css("#takings"), "You and the scout came out even.")
 }
 
 fn shelf(tab: BrowserTab) -> List<Text> {
