@@ -1,8 +1,10 @@
 .board {
+  --height: min(100dvh - 212px, 760px);
   display: grid;
   grid-template: minmax(0, 1fr) auto / minmax(0, 1fr) clamp(350px, 31vw, 400px);
   gap: 10px 16px;
-  min-height: min(100dvh - 212px, 760px);
+  min-height: var(--height);
+  overflow-anchor: none;
 }
 
 aside {
@@ -12,6 +14,13 @@ aside {
   gap: 10px;
 }
 
+@media (min-width: 1001px) {
+  /* A long list of nectar runs on below the buttons, and doesn't stretch the meadow. */
+  .is-at-jars {
+    grid-template-rows: max(480px, var(--height) - 50px) 1fr;
+  }
+}
+
 @media (max-width: 1000px) {
   .board {
     grid-template: none / minmax(0, 1fr);
@@ -19,5 +28,9 @@ aside {
 
   aside {
     grid-area: auto;
+  }
+
+  .is-at-jars aside {
+    order: -1;
   }
 }

@@ -39,7 +39,15 @@ view Page() {
 }
 
 view Board() {
-  <div class="board">
+  // On a narrow screen the jars move above the meadow, and the page may be scrolled past them.
+  task show_jars {
+    run while session.is_at_jars
+    restart on session.is_waiting
+
+    Window.scroll_into_view("open-jars")
+  }
+
+  <div class="board" class.is-at-jars={session.is_at_jars}>
     <MeadowView/>
     <Controls/>
     <aside>

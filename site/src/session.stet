@@ -25,6 +25,7 @@ pub live latest_rolls = diary.game.rolls.filter(roll => roll.week == diary.game.
 pub live readings = scout.read_patches(@game.rolls, @game.weeks_flown)
 pub live ending = if @stage is :choosing { @game.ending() } else { none }
 pub live is_waiting = @game.is_waiting()
+pub live is_at_jars = @is_waiting or @stage is :pouring(_)
 pub live is_over = @ending is not none
 
 live drops_to_come = if @stage is :pouring(count) { count } else { 0 }
@@ -33,8 +34,10 @@ pub live coins = earnings(@poured)
 
 pub live workers = @game.week().map(week => workers_in(week)) else 0
 pub live advice: Plan = @game.week().map(week => scout.advise(@game.rolls, week)) else []
+
 pub live pouring_advice: Pouring =
   @game.week().map(week => scout.advise_pouring(@game.waiting, @game.drops, week)) else []
+
 pub live can_follow = @workers > 0 and not @is_rolling
 pub live can_repeat = not diary.latest_plan.is_empty() and not @is_waiting
 pub live bees_out = if @is_rolling { diary.latest_plan } else { @plan }

@@ -2,6 +2,7 @@
   display: flex;
   flex-wrap: wrap;
   align-items: center;
+  align-self: start;
   gap: 6px 8px;
 }
 
@@ -21,6 +22,11 @@ p {
     row-gap: 0;
     padding-bottom: 6px;
     background: var(--background);
+  }
+
+  /* Its buttons are no use while nectar waits, so they don't lie over the choices. */
+  .is-resting {
+    position: static;
   }
 
   p {

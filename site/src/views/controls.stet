@@ -2,7 +2,7 @@
 import ../session
 
 pub view Controls() {
-  <div class="controls">
+  <div class="controls" class.is-resting={session.is_waiting}>
     <p role="status">{prompt()}</p>
     <button disabled={not session.can_repeat} on.click={session.repeat_last_week()}>
       "Same again"

@@ -1,8 +1,13 @@
-section {
+.panel {
   display: grid;
   gap: 6px;
   padding: 8px 10px;
   border-color: var(--honey);
+}
+
+h2 {
+  outline: none;
+  font-size: 1.05rem;
 }
 
 .choices {
@@ -18,9 +23,33 @@ section {
   align-items: center;
   justify-content: space-between;
   margin: 0;
+  font-size: 0.875rem;
+  line-height: 1.15;
+}
+
+.choices small {
+  display: block;
+  margin-left: 1.1rem;
+  color: var(--faint-ink);
+  font-size: 0.75rem;
+}
+
+/* The faces are only needed where the dice are out of sight. */
+@media (min-width: 1001px) {
+  .choices small {
+    display: none;
+  }
+}
+
+.segmented {
+  flex: none;
 }
 
 .segmented button {
+  height: 30px;
+  min-height: 0;
+  padding: 0 10px;
+  font-size: inherit;
   touch-action: manipulation;
 }
 
@@ -44,8 +73,14 @@ p {
   line-height: 1.3;
 }
 
+/* Pour stays in view on a short screen. It's on the left, where "Send the bees" never is. */
 footer {
+  position: sticky;
+  bottom: 0;
   align-items: center;
+  margin-block: -4px;
+  padding-block: 4px;
+  background: var(--paper);
 }
 
 footer b {

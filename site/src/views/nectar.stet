@@ -15,7 +15,8 @@ pub view Nectar() {
   live sealed = jars_after(@game.waiting, session.sent_right, @game.drops)
     .filter(jar => jar.is_full() or @game.weeks_flown == week_count)
 
-  <section id="nectar" class="panel" aria-label="The waiting nectar">
+  <section id="nectar" class="panel">
+    <h2 tabindex="-1" autofocus>"Waiting nectar " <small>"Choose a jar for each."</small></h2>
     <ul class="choices">
       for flower in flowers_in(@game.waiting) { <Choice flower={flower}/> }
     </ul>
@@ -35,7 +36,9 @@ pub view Nectar() {
       }
     </div>
     <footer>
-      <button class="primary" on.click={session.pour()}>"Pour"</button>
+      <button class="primary" on.click={if is_deliberate(event) { session.pour() }}>
+        "Pour"
+      </button>
       <p id="coins-after" role="status">
         <b>{earnings(@after).with_commas()}</b> " coins afterwards"
       </p>
@@ -44,18 +47,23 @@ pub view Nectar() {
 }
 
 view Choice(flower: Flower) {
+  live faces = session.latest_rolls.filter(roll => roll.flower == flower).map(roll => "{roll.face}")
+
   <li>
-    <span class="load">
-      <FlowerName flower={flower}/>
-      " "
-      <b>{drops_from(session.game.waiting, flower).with_noun("drop", "drops")}</b>
-    </span>
+    <div>
+      <div class="load">
+        <FlowerName flower={flower}/>
+        " "
+        <b>{drops_from(session.game.waiting, flower).with_noun("drop", "drops")}</b>
+      </div>
+      <small>"Rolled {@faces.join(", ")}"</small>
+    </div>
     <div class="segmented" role="group" aria-label="The jar for {flower.title}">
       for side in Side.all {
         <button
           aria-label="{flower.title} {side.name}"
           aria-pressed={side == side_for(session.sent_right, flower)}
-          on.click={session.choose_jar(flower, side)}
+          on.click={if is_deliberate(event) { session.choose_jar(flower, side) }}
         >
           {side.title}
         </button>
@@ -63,3 +71,6 @@ view Choice(flower: Flower) {
     </div>
   </li>
 }
+
+// These buttons may appear under the second half of a double click on "Send the bees".
+fn is_deliberate(event: PointerEvent) -> Bool { event.click_count < 2 }

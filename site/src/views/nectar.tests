@@ -1,5 +1,8 @@
-import test_tabs { BrowserTab, css, wait }
+import test_tabs { BrowserTab, css, open_blank_tab, wait }
 import ../player { open_save, opening, place, play, resume, send, two_jar_text }
+import ../rules/flowers { Flower }
+import ../rules/pouring { Pouring }
+import ../rules/samples { plans_from }
 
 with test_tabs
 
@@ -79,6 +82,8 @@ test "the preview follows the choices, while the jars and the purse stay as they
   before = standing(tab)
   expect before == ["Week 3", "134 coins", "7 of 30", "Blushwort 6", "Moonclover 1", "0 of 30"]
   expect tab.texts(css(".load")) == ["Moonclover 17 drops", "Sunspur 4 drops", "Blushwort 5 drops"]
+  tab.resize(390, 844)
+  expect tab.texts(css(".choices small")) == ["Rolled 4, 9, 7", "Rolled 4", "Rolled 5"]
   expect preview(tab) == [
     "Left would hold 3",
     "Sunspur 3",
@@ -98,4 +103,72 @@ test "the preview follows the choices, while the jars and the purse stay as they
     "Right would hold 9", "Blushwort 5", "Sunspur 4",
     "Nothing would be sealed.", "210 coins afterwards",
   ]
+}
+
+fn is_all_in_view(tab: BrowserTab, height: Int) -> Bool {
+  boxes = tab.bounding_boxes(css("#open-jars, #nectar"))
+  boxes.size == 2 and boxes.all(box => box.y >= 0.0 and box.y + box.height <= F64(height))
+}
+
+// A bee goes to every patch, so there are up to six choices, and as many flowers in a jar.
+test "the choices, both jars and Pour are in view together, even under a notice" {
+  set_time_limit(240s)
+  (width, height) = each((390, 844), (1280, 800))
+  plans = plans_from(Flower.all)
+  tab = open_blank_tab()
+  if width == 390 { tab.add_touch_screen() }
+  tab.set_frame_rate(2)
+  tab.visit("/")
+  tab.resize(width, height)
+  var most_choices = 0
+  for week in 0..20 {
+    tab.store(:local, "diary", two_jar_text(7, plans, List.filled(week, Pouring())))
+    expect tab.count(css("#save-notice")) == (if week < 19 { 1 } else { 0 })
+    expect is_all_in_view(tab, height)
+    most_choices = max(most_choices, tab.count(css(".load")))
+  }
+
+  expect most_choices == 6
+}
+
+test "a keeper who scrolled down to the scout finds the choices in view when the dice land" {
+  set_time_limit(120s)
+  tab = resume(7, opening)
+  tab.resize(390, 844)
+  tab.set_reduced_motion(each(false, true))
+  tab.scroll_by(css("#scout"), 0.0, 2000.0)
+  tab.click("Follow her advice")
+  expect tab.bounding_box(css("#coins")).y < 0.0
+  tab.click("Send the bees")
+  wait(1s)
+  expect is_all_in_view(tab, 844) and tab.bounding_box(css("#coins")).y >= 0.0
+
+  tab.click("Pour")
+  wait(3s)
+  expect tab.bounding_box(css(".meadow")).y >= 0.0
+}
+
+test "at any width, nothing is cut off, and Pour is never above or below Send the bees" {
+  set_time_limit(120s)
+  tab = open_save(two_jar_text(7, [List.filled(5, Flower.moonclover), opening[0]], [[]]))
+  for width in [320, 360, 390, 640, 641, 800, 1000, 1001, 1280, 1920] {
+    tab.resize(width, 800)
+    expect not tab.overflows_horizontally(css("html, .panel, #open-jars section, .choices li"))
+    (pouring, sending) = (tab.bounding_box("Pour"), tab.bounding_box("Send the bees"))
+    expect pouring.x + pouring.width <= sending.x or sending.x + sending.width <= pouring.x
+  }
+}
+
+test "wherever the second half of a double click lands, it neither pours nor chooses" {
+  set_time_limit(120s)
+  tab = resume(7, [])
+  tab.resize(each(320, 390, 1280), 568)
+  tab.set_reduced_motion(true)
+  place(tab, opening[0])
+  tab.double_click("Send the bees")
+  tab.press("enter")
+  expect tab.stored(:local, "diary") == two_jar_text(7, opening[..1], [])
+  expect tab.texts(css("#nectar [aria-pressed=true]")) == ["Left", "Left", "Left", "Left"]
+  expect [0, 1, 2, 3].map(count => is_deliberate(PointerEvent { click_count: count }))
+    == [true, true, false, false]
 }

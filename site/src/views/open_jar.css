@@ -3,6 +3,9 @@
   grid-template-columns: repeat(2, minmax(0, 1fr));
   gap: 12px;
   padding: 8px 10px;
+
+  /* Scrolling back to the jars brings the week and the purse into view too. */
+  scroll-margin-top: 80px;
 }
 
 h2 {

@@ -16,6 +16,10 @@ header {
   font: italic 1rem / 1.3 var(--font-heading);
 }
 
+.is-brief {
+  min-height: 0;
+}
+
 .notes {
   display: grid;
   grid-auto-rows: minmax(32px, 1fr);

@@ -20,7 +20,7 @@ pub view ScoutPanel() {
       </button>
     </header>
     if session.is_waiting {
-      <p class="speech">{pouring_speech(session.pouring_advice, session.game.waiting)}</p>
+      <p class="speech is-brief">{pouring_speech(session.pouring_advice, session.game.waiting)}</p>
     } else {
       <p class="speech">{speech(session.readings, session.advice)}</p>
       if session.game.weeks_played == 0 { <Primer/> } else { <Notebook/> }
