@@ -30,6 +30,7 @@ pub live is_over = @ending is not none
 
 live drops_to_come = if @stage is :pouring(count) { count } else { 0 }
 pub live poured: List<Drop> = @game.drops[..max(0, @game.drops.size - @drops_to_come)]
+pub live falling_drop: Drop? = if @stage is :pouring(_) { @poured.last() } else { none }
 pub live coins = earnings(@poured)
 
 pub live workers = @game.week().map(week => workers_in(week)) else 0

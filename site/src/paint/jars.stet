@@ -7,15 +7,17 @@ import ./blossoms { paint_blossom }
 import ./pen { Pen, Point, Sheet, css, disc, line, outline, oval, paper, placed, slab }
 
 const full_depth = 66.0
+const stream_height = 220
 
-// Draws the jar as large as the sheet allows.
-pub fn paint_jar(sheet: Sheet, jar: Jar, is_sealed: Bool) {
+// Draws the jar as large as the sheet allows, with any flower's nectar that's running into it.
+pub fn paint_jar(sheet: Sheet, jar: Jar, is_sealed: Bool, stream: Flower?) {
   Sheet { pen, area } = sheet
   placed(pen, area.at(0.5, 0.98), min(area.width / 68.0, area.height / 92.0), () => {
     oval(pen, 0.0, -1.0, 31.0, 3.0, "rgb(70 40 10 / 0.25)")
     trace_glass(pen)
     pen.fill_style = "#fdfcf4"
     pen.fill()
+    if stream is some(flower) { paint_stream(pen, flower.honey, jar.drops.size) }
     if jar.color() is some(color) { paint_honey(pen, color, jar.drops.size) }
     paint_shine(pen)
     if is_sealed { paint_cloth(pen) }
@@ -46,6 +48,17 @@ fn paint_honey(pen: Pen, color: Color, drops: Int) {
   pen.fill_style = css(color)
   pen.fill_rect(-30, -depth, 60, depth)
   pen.restore()
+}
+
+// It falls from above the sheet, and its beads move down with each drop. The dark edge shows a pale
+// nectar against the glass.
+fn paint_stream(pen: Pen, color: Color, drops: Int) {
+  for (paint, edge) in [("rgb(140 100 40)", 0.9), (css(color)[..], 0.0)] {
+    line(pen, 0.0, -F64(stream_height), 0.0, -4.0, paint, width: 5.0 + 2.0 * edge)
+    for height in 22 - drops % 3 * 7..stream_height by 21 {
+      oval(pen, 0.0, -F64(height), 4.2 + edge, 6.0 + edge, paint)
+    }
+  }
 }
 
 // Only the sides are shaded, so that the middle of the jar shows the honey's exact color.

@@ -1,14 +1,15 @@
 // One jar: its picture, and what it's made of.
 import ../paint/jars { paint_jar }
+import ../rules/flowers { Flower }
 import ../rules/honey { Jar, jar_size }
 import ./picture { Picture }
 import ./swatch { FlowerName }
 
-pub view JarPicture(jar: Jar, is_sealed: Bool = true, ...canvas) {
+pub view JarPicture(jar: Jar, is_sealed: Bool = true, stream: Flower? = none, ...canvas) {
   <Picture
     aria-hidden="true"
-    subject={(copy jar, is_sealed)}
-    on.paint={paint_jar(value, jar, is_sealed)}
+    subject={(copy jar, is_sealed, stream)}
+    on.paint={paint_jar(value, jar, is_sealed, stream)}
     ...
   />
 }

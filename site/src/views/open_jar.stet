@@ -11,11 +11,12 @@ pub view OpenJars() {
 
 view OpenJar(side: Side) {
   live jar = open_jar(session.poured, side)
+  live stream = if session.falling_drop?.side == side { session.falling_drop?.flower } else { none }
 
   <section id="jar-{side.name}">
     <h2>"{side.title} jar " <small>"{@jar.drops.size} of {jar_size}"</small></h2>
     <div class="contents">
-      <JarPicture class="glass" jar={@jar} is_sealed={false}/>
+      <JarPicture class="glass" jar={@jar} is_sealed={false} stream={@stream}/>
       <Shares jar={@jar}/>
     </div>
     <Cells jar={@jar}/>

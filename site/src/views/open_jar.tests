@@ -1,4 +1,4 @@
-import test_tabs { TestColor, css, wait }
+import test_tabs { BrowserTab, TestColor, css, wait }
 import ../player { opening, play, resume }
 import ../rules/samples { jar_of }
 
@@ -33,4 +33,31 @@ test "the honey rises as far as its drops reach" with test_tabs {
 
   // This is the mix of 15 Moonclover, 2 Sunspur, 1 Emberpoppy and 1 Fenstar.
   expect tab.color_at(glass, 38.0, 51.0) == TestColor { r: 241, g: 210, b: 103, a: 255 }
+}
+
+// What's just above the mouth of each jar.
+fn streams(tab: BrowserTab) -> List<TestColor> {
+  [css("#jar-left canvas"), css("#jar-right canvas")].map(glass => tab.color_at(glass, 38.0, 3.0))
+}
+
+test "nectar runs into the left jar and then the right, in its own color" with test_tabs {
+  set_time_limit(120s)
+  tab = resume(7, [])
+  play(tab, opening[0], right: [:moonclover])
+  wait(10ms)
+  expect streams(tab) == [TestColor { r: 204, g: 58, b: 24, a: 255 }, TestColor {}]
+  wait(500ms)
+  expect streams(tab) == [TestColor {}, TestColor { r: 250, g: 228, b: 124, a: 255 }]
+  expect tab.texts(css("#open-jars small")) == ["4 of 30", "8 of 30"]
+  wait(1s)
+  expect streams(tab) == [TestColor {}, TestColor {}]
+}
+
+test "with less motion, the jars are filled with no stream" with test_tabs {
+  set_time_limit(120s)
+  tab = resume(7, [])
+  tab.set_reduced_motion(true)
+  play(tab, opening[0], right: [:moonclover])
+  expect streams(tab) == [TestColor {}, TestColor {}]
+  expect tab.texts(css("#open-jars small")) == ["4 of 30", "15 of 30"]
 }
