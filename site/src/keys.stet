@@ -16,7 +16,7 @@ pub const commands: List<Command<Move>> = Flower.all.map(picking) + [
 fn picking(flower: Flower) -> Command<Move> {
   Command {
     id: Move.pick(flower),
-    label: "A bee to {flower.title}, or its jar",
+    label: "A bee to {flower.title}, or switch its jar",
     keys: "{Int(flower) + 1}",
   }
 }
