@@ -3,7 +3,7 @@ import ./calendar { Week, week_count, workers_in }
 import ./flowers { Flower }
 import ./honey { Drop }
 import ./meadow { Meadow, Summer }
-import ./pouring { Pouring, pour_out, side_for, suits }
+import ./pouring { Pouring, is_in_roll_order, pour_out, side_for, suits }
 import ./rolls { Crowd, Roll }
 
 // Where each worker is to go.
@@ -45,7 +45,7 @@ pub type Game {
       == @rolls[i].nectar()
   }
   // The drops wait in the order of their rolls.
-  claim every i in 1..@waiting.size { @waiting[i - 1].roll <= @waiting[i].roll }
+  claim is_in_roll_order(@waiting)
 
 spec fn is_fair(roll: Roll, meadow: Meadow) -> Bool {
   roll.face == meadow.roll(roll.flower, roll.week, roll.crowd)
@@ -106,6 +106,17 @@ pub fn Game.replay(summer: Summer, plans: [Plan], pourings: [Pouring]) -> Game {
 
   var game = Game(summer)
   for week, plan in plans {
+    invariant game.weeks_flown == week and (not game.is_waiting() or week > pourings.size)
+    invariant every done in 0..week {
+      every flower: Flower {
+        visits(game.rolls, flower, done) == plans[done].count(other => other == flower)
+      }
+    }
+
+    invariant every drop in game.drops {
+      pourings.get(game.rolls[drop.roll].week) == game.pourings[game.rolls[drop.roll].week]
+    }
+
     if not game.send(plan) { break }
     pouring = pourings.get(week) else continue
     if not suits(pouring, game.waiting) { break }
@@ -152,6 +163,7 @@ pub fn Game.send(edit self, plan: [Flower]) -> Bool {
   // Sending never pours, and ends the week only if it brings no drops.
   claim @drops == old @drops
   claim if result { @is_waiting() == not @waiting.is_empty() }
+  claim if result and not @is_waiting() { @pourings[old @weeks_played].is_empty() }
 
   // Each bee rolls once, at the patch that she was sent to, and every new roll has this week's
   // date.

@@ -37,11 +37,9 @@ spec fn posted_rate(jar: Jar) -> Int {
 // filled, and then the open ones that have drops, left first.
 pub fn fill_jars(drops: [Drop]) -> List<Jar> {
   // Each drop is in exactly one jar, which is on its own side, and the jars hold nothing else.
-  claim every side: Side {
-    on_side(result.flat_map(jar => jar.drops), side) == on_side(drops, side)
-  }
+  claim every side: Side { on_side(contents(result), side) == on_side(drops, side) }
 
-  claim every jar in result { jar.drops.all(drop => drop.side == jar.drops[0].side) }
+  claim every jar in result { is_one_sided(jar) }
   claim every jar in result { 1 <= jar.drops.size <= 30 }
 
   // Only the last jar on each side may be short of full.
@@ -50,18 +48,38 @@ pub fn fill_jars(drops: [Drop]) -> List<Jar> {
   }
 
   var jars = List<Jar>(), left = Jar {}, right = Jar {}
-  for drop in drops {
+  for at, drop in drops {
+    invariant every full in jars { full.drops.size == 30 and is_one_sided(full) }
+    invariant left.drops.size < 30 and left.drops.all(other => other.side == :left)
+    invariant right.drops.size < 30 and right.drops.all(other => other.side == :right)
+    invariant on_side(contents(jars), :left).size % 30 == 0
+    invariant on_side(contents(jars), :right).size % 30 == 0
+    invariant on_side(contents(jars), :left) + left.drops == on_side(drops[..at], :left)
+    invariant on_side(contents(jars), :right) + right.drops == on_side(drops[..at], :right)
+
     edit jar = if drop.side == :left { left } else { right }
     jar.drops.push(drop)
-    if jar.is_full() { jars.push(replace(edit jar, Jar {})) }
+    if jar.is_full() {
+      prove on_side(jar.drops, drop.side) == jar.drops
+      prove every side: Side { side == drop.side or on_side(jar.drops, side) == [] }
+      jars.push(replace(edit jar, Jar {}))
+    }
   }
 
+  prove on_side(left.drops, :left) == left.drops and on_side(left.drops, :right) == []
+  prove on_side(right.drops, :right) == right.drops and on_side(right.drops, :left) == []
   if not left.drops.is_empty() { jars.push(left) }
   if not right.drops.is_empty() { jars.push(right) }
   jars
 }
 
-pub spec fn on_side(drops: [Drop], side: Side) -> [Drop] { drops.filter(drop => drop.side == side) }
+spec fn contents(jars: [Jar]) -> [Drop] { jars.flat_map(jar => jar.drops) }
+
+spec fn is_one_sided(jar: Jar) -> Bool {
+  jar.drops.all(drop => drop.side == :left) or jar.drops.all(drop => drop.side == :right)
+}
+
+spec fn on_side(drops: [Drop], side: Side) -> [Drop] { drops.filter(drop => drop.side == side) }
 
 // The jar that a side's next drop will go into, which is empty if its last has just been filled.
 pub fn open_jar(drops: [Drop], side: Side) -> Jar {
@@ -135,13 +153,15 @@ pub fn Jar.best_rate(self) -> Int {
     result == 2
   }
 
-  (if @can_reach(:prize) {
-    Grade.prize
+  grade: Grade = if @can_reach(:prize) {
+    :prize
   } else if @can_reach(:varietal) {
     :varietal
   } else {
     :blend
-  }).coins_a_drop
+  }
+
+  grade.coins_a_drop
 }
 
 fn Jar.can_reach(self, grade: Grade) -> Bool {

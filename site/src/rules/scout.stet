@@ -300,6 +300,9 @@ pub fn share_out(week: Week, main_crop: Flower?, nectar: fn(Flower, Int) -> F64)
 // The pouring whose jars she values the most, and then the one that sends the fewest drops right.
 pub fn advise_pouring(waiting: [Drop], poured: [Drop], week: Week) -> Pouring {
   claim suits(result, waiting)
+  claim every other in all_pourings(waiting) {
+    value_of(waiting, other, poured, week) <= value_of(waiting, result, poured, week)
+  }
 
   all_pourings(waiting).min_by(
     pouring => (
@@ -311,6 +314,8 @@ pub fn advise_pouring(waiting: [Drop], poured: [Drop], week: Week) -> Pouring {
 
 // Of any two, the one that keeps left the earliest flower on which they differ comes first.
 fn all_pourings(waiting: [Drop]) -> List<Pouring> {
+  claim result.size > 0 and every pouring in result { suits(pouring, waiting) }
+
   var pourings: List<Pouring> = [[]]
   for flower in reverse flowers_in(waiting) {
     pourings.append(pourings.map(later => [flower] + later))
