@@ -237,8 +237,14 @@ pub fn earnings(drops: [Drop]) -> Int {
   claim 2 * drops.size <= result <= 4 * drops.size
 
   jars = fill_jars(drops)
+  proof each_drop_is_on_one_side(drops)
+  proof each_drop_is_on_one_side(contents(jars))
   proof each_drop_earns_two_to_four(jars)
   jars.sum(jar => jar.price())
+}
+
+proof fn each_drop_is_on_one_side(drops: [Drop]) {
+  claim on_side(drops, :left).size + on_side(drops, :right).size == drops.size
 }
 
 proof fn each_drop_earns_two_to_four(jars: [Jar]) {
