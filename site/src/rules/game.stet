@@ -230,6 +230,18 @@ pub fn Game.pour(edit self, pouring: [Flower]) -> Bool {
   true
 }
 
+// The pouring that can be taken back. Sending more bees makes it final, even if they bring no
+// drops, since a keeper who could unmake their rolls could try out a week to learn its dice.
+pub fn Game.undoable_pouring(self) -> Pouring? {
+  // There's one just when the latest bees brought some drops, and those have been poured.
+  claim (result is not none)
+    == (not @is_waiting() and any drop in @drops { @rolls[drop.roll].week == @weeks_flown - 1 })
+  claim if result is some(pouring) { @pourings.last() == pouring }
+
+  if not @drops.any(drop => @rolls[drop.roll].week == @weeks_flown - 1) { return none }
+  @pourings.last()
+}
+
 fn Game.end_week(edit self, pouring: [Flower]) {
   proved require @is_waiting()
 

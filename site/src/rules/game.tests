@@ -98,6 +98,37 @@ test "any pourings fill the jars that the rules say, and change no roll" (
   expect Game.replay(summer, plans, game.pourings) == game
 }
 
+test "a pouring can be taken back until more bees are sent, even if they bring nothing" {
+  expect poured_left(1, [List.filled(5, Flower.blushwort)]).undoable_pouring() is none
+
+  var game = Game(8)
+  expect game.undoable_pouring() is none
+  expect game.send(List.filled(5, Flower.moonclover)) and game.undoable_pouring() is none
+  expect game.pour([:moonclover]) and game.undoable_pouring() == some([:moonclover])
+
+  is_dry = each(false, true)
+  expect game.send(List.filled(5, if is_dry { Flower.sunspur } else { Flower.moonclover }))
+  expect game.is_waiting() != is_dry and game.undoable_pouring() is none
+}
+
+test "in any week, a replay without the pouring that can be taken back is the game before it" (
+  summer: Summer,
+  first: Flower,
+  others: List<Flower>,
+  pick: u8,
+  picks: List<u8>,
+) {
+  plans = plans_from(others + [first])
+  var game = Game(summer)
+  for week, pouring in played_with(summer, plans, picks + [pick]).pourings {
+    expect game.send(plans[week]) and game.undoable_pouring() is none
+    before = copy game
+    if not game.pour(pouring) { continue }
+    expect game.undoable_pouring() == pouring
+    expect Game.replay(summer, plans[..week + 1], game.pourings[..week]) == before
+  }
+}
+
 // Plays a summer by the rules from when there was one jar, with only a tally of each flower in the
 // open jar.
 fn coins_by_hand(meadow: Meadow, plans: [Plan]) -> Int {
