@@ -51,6 +51,13 @@ pub fn record_pouring(pouring: Pouring) -> Bool {
   save(@game.summer(), @flown_plans, @game.pourings + [pouring])
 }
 
+// Returns the pouring that was taken back. Every plan is kept, so no roll is unmade.
+pub fn take_back_pouring() -> Pouring? {
+  pouring = try @game.undoable_pouring()
+  if not save(@game.summer(), @flown_plans, @game.pourings[..@game.weeks_played - 1]) { return none }
+  pouring
+}
+
 // A tab that was frozen may have missed another's saves. Then this returns false, and the game
 // catches up with what was saved.
 fn save(summer: Summer, plans: List<Plan>, pourings: List<Pouring>) -> Bool {

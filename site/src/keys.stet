@@ -3,7 +3,7 @@ import widgets/shortcuts { Command }
 import ./rules/flowers { Flower }
 import ./session
 
-pub type Move = pick(Flower) | clear | repeat | follow | send | pour
+pub type Move = pick(Flower) | clear | repeat | follow | send | pour | take_back
 
 pub const commands: List<Command<Move>> = Flower.all.map(picking) + [
   Command { id: Move.clear, label: "Clear", keys: "c" },
@@ -11,6 +11,7 @@ pub const commands: List<Command<Move>> = Flower.all.map(picking) + [
   Command { id: Move.follow, label: "Follow the scout", keys: "f" },
   Command { id: Move.send, label: "Send the bees", keys: "s" },
   Command { id: Move.pour, label: "Pour", keys: "p" },
+  Command { id: Move.take_back, label: "Take back", keys: "u" },
 ]
 
 fn picking(flower: Flower) -> Command<Move> {
@@ -30,5 +31,6 @@ pub fn make(move: Move) {
     :follow => session.follow_scout()
     :send => session.send_bees()
     :pour => session.pour()
+    :take_back => session.take_back()
   }
 }

@@ -41,6 +41,10 @@ pub live pouring_advice: Pouring =
 
 pub live can_follow = @workers > 0 and not @is_rolling
 pub live can_repeat = not diary.latest_plan.is_empty() and not @is_waiting
+
+// While the dice are rolling, the game on show is still last week's, but its pouring is final.
+pub live can_take_back = diary.game.undoable_pouring() is not none
+
 pub live bees_out = if @is_rolling { diary.latest_plan } else { @plan }
 pub live idle_bees = if @is_waiting { 0 } else { @workers - @plan.size }
 pub live is_ready = @idle_bees == 0 and not @plan.is_empty()
@@ -118,6 +122,12 @@ pub fn pour() {
   is_recorded = diary.record_pouring(@sent_right)
   clear_choices()
   if is_recorded and not prefers_stillness() { show_pouring(drops) }
+}
+
+pub fn take_back() {
+  pouring = diary.take_back_pouring() else return
+  clear_choices()
+  @sent_right = pouring
 }
 
 action show_rolls() {

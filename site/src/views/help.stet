@@ -43,6 +43,11 @@ pub view Help(on.close) {
       "the shelf, and the overflow begins another. After week 20, the open jars are shelved too."
     </p>
     <p>
+      <b>"Taking back. "</b>
+      "Until you send more bees, Take back undoes your latest pouring, and its nectar waits to be "
+      "poured again. It costs nothing, however often you do it."
+    </p>
+    <p>
       <b>"The scout. "</b>
       "She knows only the rolls that you’ve seen. The signs and the flowers show her estimates, "
       "and mist gathers as her news grows old. She takes no notice of trends, so you can beat her. "

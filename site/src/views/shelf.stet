@@ -10,7 +10,7 @@ pub view Shelf() {
   // When the summer ends, the open jars are sealed however little they hold.
   live jars = fill_jars(session.poured).filter(jar => jar.is_full() or session.is_over)
 
-  // The jar may have gone, if a new summer was begun in another tab.
+  // The jar may have gone, if another tab has taken back a pouring or begun a new summer.
   task forget_cleared_jar {
     restart on @jars
 
