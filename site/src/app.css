@@ -1,5 +1,6 @@
 .board {
   --height: min(100dvh - 212px, 760px);
+  --controls: 50px;
   display: grid;
   grid-template: minmax(0, 1fr) auto / minmax(0, 1fr) clamp(350px, 31vw, 400px);
   gap: 10px 16px;
@@ -17,7 +18,14 @@ aside {
 @media (min-width: 1001px) {
   /* A long list of nectar runs on below the buttons, and doesn't stretch the meadow. */
   .is-at-jars {
-    grid-template-rows: max(480px, var(--height) - 50px) 1fr;
+    grid-template-rows: max(480px, var(--height) - var(--controls)) 1fr;
+  }
+}
+
+@media (1001px <= width <= 1166px) {
+  /* The words have a line of their own above the buttons. */
+  .board {
+    --controls: 70px;
   }
 }
 

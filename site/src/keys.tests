@@ -54,6 +54,7 @@ test "a key does just what its button does, which is nothing while that's disabl
   tabs = ["keyboard", "mouse"].map(browser => resume(7, [], browser: browser))
   for (key, button) in [
     ("a", "Same again"), ("c", "Clear"), ("f", "Follow her advice"), ("s", "Send the bees"),
+    ("u", "Take back"),
   ] {
     for tab in tabs {
       tab.store(:local, "diary", diary_text(8, []))

@@ -15,11 +15,24 @@ p {
   font: italic 1.1rem / 1.15 var(--font-heading);
 }
 
+/* Here the buttons leave too little room beside them, so the words take one line above. */
+@media (641px <= width <= 760px), (1001px <= width <= 1170px) {
+  .controls {
+    justify-content: end;
+  }
+
+  p {
+    flex-basis: 100%;
+    min-height: 0;
+    font-size: 1rem;
+  }
+}
+
 @media (max-width: 640px) {
   .controls {
     position: sticky;
     bottom: 0;
-    row-gap: 0;
+    gap: 0 6px;
     padding-bottom: 6px;
     background: var(--background);
   }
@@ -35,7 +48,10 @@ p {
     text-align: center;
   }
 
-  button {
+  /* The four buttons share one line. */
+  .controls :global(button) {
     flex: auto;
+    padding-inline: 0;
+    font-size: min(0.875rem, 3.9vw);
   }
 }

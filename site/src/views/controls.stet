@@ -1,5 +1,6 @@
 // The buttons that play a week.
 import ../session
+import ./take_back { TakeBack }
 
 pub view Controls() {
   <div class="controls" class.is-resting={session.is_waiting}>
@@ -8,6 +9,7 @@ pub view Controls() {
       "Same again"
     </button>
     <button disabled={session.plan.is_empty()} on.click={session.set_plan([])}>"Clear"</button>
+    <TakeBack/>
     <button class="primary" disabled={not session.is_ready} on.click={session.send_bees()}>
       "Send the bees"
     </button>

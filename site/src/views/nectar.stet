@@ -72,5 +72,6 @@ view Choice(flower: Flower) {
   </li>
 }
 
-// These buttons may appear under the second half of a double click on "Send the bees".
-fn is_deliberate(event: PointerEvent) -> Bool { event.click_count < 2 }
+// Sending, pouring and taking back each rearrange the page, so another button may appear under the
+// second half of a double click.
+pub fn is_deliberate(event: PointerEvent) -> Bool { event.click_count < 2 }

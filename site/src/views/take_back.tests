@@ -1,6 +1,9 @@
 // Taking back a pouring, as the keeper meets it on the page.
-import test_tabs { BrowserTab, css, wait }
-import ../player { open_save, opening, play, resume, two_jar_text }
+import test_tabs { BrowserTab, css, open_blank_tab, open_tab, wait }
+import ../player { open_save, opening, place, play, resume, send, two_jar_text }
+import ../rules/flowers { Flower }
+import ../rules/pouring { Pouring }
+import ../rules/samples { plans_from, scouts_game, scouts_plans }
 
 with test_tabs
 
@@ -10,6 +13,39 @@ fn standing(tab: BrowserTab) -> List<Text> {
 
 // Each waiting flower's drops, and then the jar that's chosen for them.
 fn choices(tab: BrowserTab) -> List<Text> { tab.texts(css(".load, #nectar [aria-pressed=true]")) }
+
+test "a new summer has nothing to take back, and a double click on Pour only pours" {
+  set_time_limit(120s)
+  tab = resume(7, [])
+  place(tab, opening[0])
+  (shown, saved) = (tab.screen(), tab.stored(:local, "diary"))
+  tab.press("u")
+  expect tab.is_disabled("Take back")
+  expect tab.screen() == shown and tab.stored(:local, "diary") == saved
+
+  tab.click("Send the bees")
+  wait(1s)
+  tab.double_click("Pour")
+  wait(3s)
+  expect standing(tab)[..2] == ["Week 2", "38 coins"] and tab.is_enabled("Take back")
+}
+
+test "a double click on Take back leaves the nectar waiting, with the choices as they were poured" {
+  set_time_limit(120s)
+  tab = resume(7, [])
+  play(tab, opening[0], right: [:emberpoppy, :sunspur, :fenstar])
+  tab.double_click("Take back")
+  wait(3s)
+  expect standing(tab) == ["Week 1", "0 coins", "0 of 30", "0 of 30"]
+  expect choices(tab) == [
+    "Moonclover 15 drops", "Left", "Emberpoppy 1 drop", "Right",
+    "Sunspur 2 drops", "Right", "Fenstar 1 drop", "Right",
+  ]
+
+  tab.press("p")
+  wait(3s)
+  expect standing(tab) == ["Week 2", "38 coins", "15 of 30", "4 of 30"]
+}
 
 test "U stops the nectar that's running in, and it can be poured another way" {
   set_time_limit(120s)
@@ -34,6 +70,143 @@ test "U stops the nectar that's running in, and it can be poured another way" {
     expect standing(tab) == ["Week 4", "210 coins", "24 of 30", "9 of 30"]
     tab.reload()
   }
+}
+
+test "the jars that a pouring sealed come off the shelf" {
+  set_time_limit(120s)
+  tab = open_save(two_jar_text(7, opening, [[:emberpoppy, :sunspur, :fenstar], [:blushwort]]))
+  for button in ["Moonclover right", "Sunspur right", "Pour"] { tab.click(button) }
+  wait(3s)
+  expect standing(tab)[1] == "216 coins"
+  expect tab.name_of(css("#shelf button:first-of-type")).contains("Prize Moonclover")
+  expect tab.name_of(css("#shelf button:last-of-type")).contains("Mostly Moonclover")
+
+  tab.click("Take back")
+  expect standing(tab) == ["Week 3", "128 coins", "27 of 30", "10 of 30"]
+  expect tab.count(css("#shelf button")) == 0
+
+  for button in ["Moonclover left", "Blushwort right", "Pour"] { tab.click(button) }
+  wait(3s)
+  expect standing(tab)[1] == "186 coins" and tab.count(css("#shelf button")) == 1
+  expect tab.stored(:local, "diary") == two_jar_text(7, opening, [
+    [:emberpoppy, :sunspur, :fenstar],
+    [:blushwort],
+    [:sunspur, :blushwort],
+  ])
+}
+
+test "bees that are placed but not sent return to the hive" {
+  set_time_limit(120s)
+  tab = open_save(two_jar_text(7, opening[..2], [[], []]))
+  place(tab, [:duskbell, :duskbell])
+  expect tab.texts(css(".party")) == ["2"]
+  tab.click("Take back")
+  expect standing(tab)[..2] == ["Week 2", "38 coins"] and tab.count(css(".party")) == 0
+  expect choices(tab) == ["Moonclover 12 drops", "Left", "Blushwort 6 drops", "Left"]
+
+  tab.click("Pour")
+  wait(3s)
+  expect standing(tab)[..2] == ["Week 3", "134 coins"]
+  expect tab.has_text(css(".controls p"), "Choose patches for your 5 bees.")
+}
+
+test "taking back is saved at once, for a reload and for another tab" {
+  set_time_limit(120s)
+  first = open_save(two_jar_text(7, opening, [[], []]))
+  first.click("Pour")
+  first.reload()
+  second = open_tab("/")
+  second.set_frame_rate(2)
+  second.click("Jar 2: Mostly Moonclover, 90 coins")
+  first.click("Take back")
+  for tab in [first, second] {
+    for _ in 0..2 {
+      wait(1s)
+      expect standing(tab) == ["Week 3", "134 coins", "7 of 30", "0 of 30"]
+      expect tab.has_text(css(".controls p"), "26 drops gathered") and choices(tab).size == 6
+      expect tab.is_disabled("Take back") and tab.count(css("dialog")) == 0
+      tab.reload()
+    }
+  }
+}
+
+// All that's on the screen, and then all that's in each jar's dialog.
+fn everything(tab: BrowserTab) -> List<Text> {
+  var seen: List<Text> = [tab.screen()]
+  for i in 0..tab.count(css("#shelf button")) {
+    tab.click(css("#shelf button:nth-of-type({i + 1})"))
+    seen.extend(tab.texts(css("dialog")))
+    tab.press("escape")
+  }
+
+  seen
+}
+
+test "in a save from when there was one jar, pouring the same way again gives the same jars" {
+  set_time_limit(120s)
+  tab = resume(7, opening)
+  before = everything(tab)
+  expect standing(tab)[..2] == ["Week 4", "216 coins"] and before.size == 3
+  tab.click("Take back")
+  expect standing(tab) == ["Week 3", "134 coins", "7 of 30", "0 of 30"]
+  expect tab.texts(css("#nectar [aria-pressed=true]")) == ["Left", "Left", "Left"]
+
+  tab.click("Pour")
+  wait(3s)
+  expect everything(tab) == before
+}
+
+test "a keeper who follows the scout ends the same, though she takes back week 10" {
+  set_time_limit(120s)
+  tab = open_save(two_jar_text(7, scouts_plans(7)[..10], scouts_game(7).pourings[..10]))
+  tab.set_reduced_motion(true)
+  expect standing(tab)[..2] == ["Week 11", "922 coins"] and tab.count(css("#shelf button")) == 7
+  tab.click("Take back")
+  expect standing(tab)[..2] == ["Week 10", "814 coins"] and tab.count(css("#shelf button")) == 6
+  expect choices(tab) == ["Duskbell 20 drops", "Right", "Fenstar 4 drops", "Right"]
+
+  tab.click("Pour")
+  for _ in 10..20 {
+    for key in ["f", "s", "f", "p"] { tab.press(key) }
+  }
+
+  expect tab.texts(css("#coins, #takings h2")) == ["1,725 coins", "16 jars from summer no. 7"]
+}
+
+test "once more bees are sent, even with no drops to show, there's nothing to take back" {
+  set_time_limit(120s)
+  is_dry = each(false, true)
+  tab = resume(8, [List.filled(5, Flower.moonclover)])
+  expect tab.is_enabled("Take back")
+  send(tab, List.filled(5, if is_dry { Flower.sunspur } else { Flower.moonclover }))
+  expect tab.is_visible("The bees are rolling…")
+  saved = tab.stored(:local, "diary")
+  for _ in 0..2 {
+    shown = tab.screen()
+    tab.press("u")
+    expect tab.is_disabled("Take back")
+    expect tab.screen() == shown and tab.stored(:local, "diary") == saved
+    wait(3s)
+  }
+
+  expect tab.is_visible(if is_dry { "Week 3" } else { "Week 2" })
+}
+
+test "week 20's pouring can be taken back from the summer's end, but its bees can't be sent again" {
+  set_time_limit(120s)
+  (plans, pourings) = (scouts_plans(7), scouts_game(7).pourings)
+  tab = open_save(two_jar_text(7, plans, pourings))
+  before = tab.screen()
+  tab.click("Take back")
+  for key in ["u", "a", "s"] { tab.press(key) }
+  expect tab.texts(css("#date b, #coins, .load, #blooms, #takings"))
+    == ["Week 20", "1,662 coins", "Emberpoppy 16 drops"]
+  expect tab.count(css("#shelf button")) == 13
+  expect tab.stored(:local, "diary") == two_jar_text(7, plans, pourings[..19])
+
+  tab.click("Pour")
+  wait(3s)
+  expect tab.screen() == before
 }
 
 test "only the latest pouring can be taken back, however often" {
@@ -77,4 +250,40 @@ test "How to play tells of taking back, and lists its key" {
   tab.click("How to play")
   expect tab.has_text(css("dialog p"), "Take back undoes your latest pouring")
   expect tab.has_text(css("dialog dl"), "Take back") and tab.texts(css("dialog kbd")).has("U")
+}
+
+test "the button is in view once the nectar has run in, even if the keeper had scrolled to pour" {
+  set_time_limit(240s)
+  (width, height) = each((390, 844), (1280, 800))
+  tab = open_blank_tab()
+  if width == 390 { tab.add_touch_screen() }
+  tab.set_frame_rate(2)
+  tab.visit("/")
+  tab.resize(width, height)
+  plans = plans_from(Flower.all)
+  for week in [0, 12, 19] {
+    for (is_still, scroll) in [(false, 0.0), (false, 2000.0), (true, 0.0), (true, 2000.0)] {
+      tab.store(:local, "diary", two_jar_text(7, plans[..week + 1], List.filled(week, Pouring())))
+      tab.set_reduced_motion(is_still)
+      tab.scroll_by(css("#nectar"), 0.0, scroll)
+      tab.click("Pour")
+      wait(2s)
+      box = tab.bounding_box("Take back")
+      expect tab.is_enabled("Take back") and box.y >= 0.0 and box.y + box.height <= F64(height)
+    }
+  }
+}
+
+test "at any width the four buttons share a line, and hold still as the words change" {
+  set_time_limit(240s)
+  tab = resume(7, opening)
+  for width in [320, 360, 390, 640, 641, 760, 761, 1000, 1001, 1170, 1171, 1280, 1920] {
+    tab.resize(width, 900)
+    buttons = tab.bounding_boxes(css(".controls button"))
+    expect buttons.size == 4 and buttons.all(box => box.y == buttons[0].y and box.width >= 40.0)
+    expect not tab.overflows_horizontally(css("html, .controls, .controls button"))
+    tab.press("1")
+    expect tab.bounding_boxes(css(".controls button")) == buttons
+    tab.press("c")
+  }
 }

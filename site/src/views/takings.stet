@@ -3,6 +3,7 @@ import ../rules/game { Ending }
 import ../rules/hindsight { almanacs_earnings, scouts_earnings }
 import ../rules/honey { earnings, fill_jars }
 import ./new_summer
+import ./take_back { TakeBack }
 
 pub view Takings(ending: Ending) {
   live coins = earnings(ending.drops)
@@ -21,6 +22,7 @@ pub view Takings(ending: Ending) {
       <div class="row">
         <button class="primary" on.click={new_summer.propose()}>"Play another summer"</button>
         <button on.click={new_summer.copy_link()}>"Challenge a friend"</button>
+        <TakeBack/>
       </div>
     </div>
     <dl>
