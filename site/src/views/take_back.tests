@@ -1,5 +1,5 @@
 // Taking back a pouring, as the keeper meets it on the page.
-import test_tabs { BrowserTab, css, open_blank_tab, open_tab, wait }
+import test_tabs { BoundingBox, BrowserTab, css, open_blank_tab, open_tab, wait }
 import ../player { open_save, opening, place, play, resume, send, two_jar_text }
 import ../rules/flowers { Flower }
 import ../rules/pouring { Pouring }
@@ -286,4 +286,55 @@ test "at any width the four buttons share a line, and hold still as the words ch
     expect tab.bounding_boxes(css(".controls button")) == buttons
     tab.press("c")
   }
+}
+
+fn press_twice(tab: BrowserTab, button: Str, spot: BoundingBox, is_touch: Bool) {
+  box = tab.bounding_box(button)
+  expect box.overlaps(spot)
+  if not is_touch {
+    tab.point_at(button, spot.x - box.x, spot.y - box.y)
+    tab.double_click(button)
+    return
+  }
+
+  for _ in 0..2 {
+    page = tab.bounding_box(css("main"))
+    tab.finger_down(css("main"), spot.x - page.x, spot.y - page.y)
+    tab.finger_up()
+    wait(200ms)
+  }
+}
+
+test "where Pour and Take back take each other's place, a double click or tap presses just one" {
+  set_time_limit(240s)
+  (is_touch, is_still) = (each(false, true), each(false, true))
+  tab = open_save(two_jar_text(7, opening, [[], []]))
+  tab.resize(390, 540)
+  tab.set_reduced_motion(is_still)
+  spot = BoundingBox { x: 184.0, y: 518.0, width: 1.0, height: 1.0 }
+  press_twice(tab, "Pour", spot, is_touch)
+  wait(3s)
+  expect standing(tab)[..2] == ["Week 4", "216 coins"]
+  press_twice(tab, "Take back", spot, is_touch)
+  wait(3s)
+  expect standing(tab)[..2] == ["Week 3", "134 coins"] and tab.bounding_box("Pour").overlaps(spot)
+}
+
+// The buttons stay at the bottom of the window, so its height decides what takes their place.
+test "whatever the second half of a double click lands on, the choices stay as they were poured" {
+  set_time_limit(240s)
+  tab = resume(7, opening)
+  var has_met_the_scout = false
+  for height in 500..=700 by 25 {
+    tab.store(:local, "diary", two_jar_text(7, opening, [[], [], [:moonclover]]))
+    tab.resize(390, height)
+    box = tab.bounding_box("Take back")
+    click = BoundingBox { x: box.x + box.width - 9.0, y: box.y + 16.0, width: 1.0, height: 1.0 }
+    tab.point_at("Take back", box.width - 9.0, 16.0)
+    tab.double_click("Take back")
+    expect tab.texts(css("#nectar [aria-pressed=true]")) == ["Right", "Left", "Left"]
+    if tab.bounding_box("Follow her advice").overlaps(click) { has_met_the_scout = true }
+  }
+
+  expect has_met_the_scout
 }
