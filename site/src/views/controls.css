@@ -32,8 +32,8 @@ p {
   .controls {
     position: sticky;
     bottom: 0;
-    gap: 0 6px;
-    padding-bottom: 6px;
+    gap: 8px 6px;
+    padding-block: 4px 6px;
     background: var(--background);
   }
 
