@@ -31,3 +31,36 @@ p {
   font-size: 0.8rem;
   line-height: 1.25;
 }
+
+/* The flowers' names would squeeze the picture, so they go below, and the hint wraps beside it. */
+@media (max-width: 380px) {
+  section {
+    display: grid;
+    grid-template-columns: minmax(0, 70px) minmax(4.5rem, 1fr);
+    align-content: start;
+    align-items: center;
+    column-gap: 2px;
+  }
+
+  .contents {
+    display: contents;
+  }
+
+  h2, section :global(.cells), section :global(.recipe) {
+    grid-column: 1 / -1;
+  }
+
+  section :global(.recipe) {
+    order: 1;
+  }
+
+  .glass {
+    height: auto;
+    aspect-ratio: 68 / 92;
+  }
+
+  p {
+    grid-area: 2 / 2;
+    font-size: 0.75rem;
+  }
+}

@@ -1,5 +1,6 @@
 import test_tabs { BrowserTab, TestColor, css, wait }
 import ../player { opening, play, resume }
+import ../rules/flowers { Flower }
 import ../rules/samples { jar_of }
 
 test "a better grade is held out only while there's room for it" {
@@ -33,6 +34,25 @@ test "the honey rises as far as its drops reach" with test_tabs {
 
   // This is the mix of 15 Moonclover, 2 Sunspur, 1 Emberpoppy and 1 Fenstar.
   expect tab.color_at(glass, 38.0, 51.0) == TestColor { r: 241, g: 210, b: 103, a: 255 }
+}
+
+test "on a small phone, each jar is drawn large, with no empty space above it" with test_tabs {
+  set_time_limit(120s)
+
+  // Emberpoppy has the widest name.
+  tab = resume(7, [List.filled(5, Flower.emberpoppy)])
+  expect tab.has_text(css("#jar-left p"), "Emberpoppy")
+  for width in [320, 340, 360, 380, 381, 390] {
+    tab.resize(width, 568)
+    wait(1s)
+    expect not tab.overflows_horizontally(css("html, #open-jars :is(section, p, ul)"))
+    words = tab.bounding_boxes(css("#open-jars :is(h2, p, li)"))
+    for glass in [css("#jar-left canvas"), css("#jar-right canvas")] {
+      box = tab.bounding_box(glass)
+      expect box.height >= 75.0 and not words.any(other => other.overlaps(box))
+      expect tab.color_at(glass, box.width / 2.0, box.height / 4.0).a == 255
+    }
+  }
 }
 
 // What's just above the mouth of each jar.
