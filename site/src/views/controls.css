@@ -32,6 +32,7 @@ p {
   .controls {
     position: sticky;
     bottom: 0;
+    z-index: 1;
     gap: 8px 6px;
     padding-block: 4px 6px;
     background: var(--background);
