@@ -54,7 +54,10 @@ pub fn record_pouring(pouring: Pouring) -> Bool {
 // Returns the pouring that was taken back. Every plan is kept, so no roll is unmade.
 pub fn take_back_pouring() -> Pouring? {
   pouring = try @game.undoable_pouring()
-  if not save(@game.summer(), @flown_plans, @game.pourings[..@game.weeks_played - 1]) { return none }
+  if not save(@game.summer(), @flown_plans, @game.pourings[..@game.weeks_played - 1]) {
+    return none
+  }
+
   pouring
 }
 

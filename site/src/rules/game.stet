@@ -82,6 +82,7 @@ pub fn Game.replay(summer: Summer, plans: [Plan], pourings: [Pouring]) -> Game {
   claim result.meadow == Meadow(summer) and result.summer() == summer
 
   // It plays the weeks in turn, as they were saved.
+  claim result == replayed(summer, plans, pourings, plans.size).0
   claim result.weeks_flown <= plans.size
   claim every week in 0..result.weeks_flown {
     every flower: Flower {
@@ -106,6 +107,7 @@ pub fn Game.replay(summer: Summer, plans: [Plan], pourings: [Pouring]) -> Game {
 
   var game = Game(summer)
   for week, plan in plans {
+    invariant replayed(summer, plans, pourings, week) == (game, true)
     invariant game.weeks_flown == week and (not game.is_waiting() or week > pourings.size)
     invariant every done in 0..week {
       every flower: Flower {
@@ -117,6 +119,7 @@ pub fn Game.replay(summer: Summer, plans: [Plan], pourings: [Pouring]) -> Game {
       pourings.get(game.rolls[drop.roll].week) == game.pourings[game.rolls[drop.roll].week]
     }
 
+    proof stays_stopped(summer, plans, pourings, week + 1, plans.size)
     if not game.send(plan) { break }
     pouring = pourings.get(week) else continue
     if not suits(pouring, game.waiting) { break }
@@ -293,4 +296,88 @@ fn Game.visit(edit self, flower: Flower, week: Week, crowd: Crowd) {
   roll = Roll { week, flower, crowd, face: @meadow.roll(flower, week, crowd) }
   @waiting.grow_by(roll.nectar(), Drop { roll: @rolls.size, flower })
   @rolls.push(roll)
+}
+
+// A pouring is taken back by saving the game without it. That unmakes no roll, so no week's bees
+// can be sent twice. The nectar waits again, and the same pouring gives exactly the game that there
+// was.
+pub proof fn taking_back_undoes_just_the_pouring(
+  summer: Summer,
+  plans: [Plan],
+  kept: [Pouring],
+  latest: Pouring,
+) {
+  require plans.size == kept.size + 1
+  claim if Game.replay(summer, plans, kept + [latest]) returns game
+      and Game.replay(summer, plans, kept) returns back {
+    if game.weeks_flown == plans.size and game.undoable_pouring() is not none {
+      back.rolls == game.rolls
+        and back.weeks_flown == game.weeks_flown
+        and back.is_waiting()
+        and after_pouring(back, latest) == game
+    }
+  }
+
+  earlier_weeks_agree(summer, plans, kept, latest, kept.size)
+}
+
+// Whichever way it's poured next, the save gives the game that this pouring would have at first.
+pub proof fn pouring_again_is_as_at_first(
+  summer: Summer,
+  plans: [Plan],
+  kept: [Pouring],
+  other: Pouring,
+) {
+  require plans.size == kept.size + 1
+  claim if Game.replay(summer, plans, kept) returns back
+      and Game.replay(summer, plans, kept + [other]) returns game {
+    if back.weeks_flown == plans.size and after_pouring(back, other) is some(poured) {
+      game == poured
+    }
+  }
+
+  earlier_weeks_agree(summer, plans, kept, other, kept.size)
+}
+
+// The game after a save's first `weeks`, and whether the replay can go on from there.
+spec fn replayed(summer: Summer, plans: [Plan], pourings: [Pouring], weeks: Int) -> (Game, Bool) {
+  claim result.0.weeks_flown <= max(0, weeks)
+
+  if weeks <= 0 or weeks > plans.size { return (Game(summer), true) }
+  (earlier, goes_on) = replayed(summer, plans, pourings, weeks - 1)
+  if not goes_on { return (earlier, false) }
+  game = after_sending(earlier, plans[weeks - 1]) else return (earlier, false)
+  pouring = pourings.get(weeks - 1) else return (game, true)
+  (after_pouring(game, pouring) else game, suits(pouring, game.waiting))
+}
+
+// These two are only for the claims, which can't edit a game. They're none if it refuses.
+fn after_sending(take game: Game, plan: [Flower]) -> Game? {
+  if game.send(plan) { game } else { none }
+}
+
+fn after_pouring(take game: Game, pouring: [Flower]) -> Game? {
+  if game.pour(pouring) { game } else { none }
+}
+
+proof fn stays_stopped(summer: Summer, plans: [Plan], pourings: [Pouring], stop: Int, weeks: Int) {
+  require 0 <= stop <= weeks <= plans.size
+  claim if not replayed(summer, plans, pourings, stop).1 {
+    replayed(summer, plans, pourings, weeks) == replayed(summer, plans, pourings, stop)
+  }
+
+  if stop < weeks { stays_stopped(summer, plans, pourings, stop, weeks - 1) }
+}
+
+proof fn earlier_weeks_agree(
+  summer: Summer,
+  plans: [Plan],
+  kept: [Pouring],
+  latest: Pouring,
+  weeks: Int,
+) {
+  require 0 <= weeks <= kept.size
+  claim replayed(summer, plans, kept + [latest], weeks) == replayed(summer, plans, kept, weeks)
+
+  if weeks > 0 { earlier_weeks_agree(summer, plans, kept, latest, weeks - 1) }
 }
