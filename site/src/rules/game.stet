@@ -317,8 +317,6 @@ pub proof fn taking_back_undoes_just_the_pouring(
         and after_pouring(back, latest) == game
     }
   }
-
-  earlier_weeks_agree(summer, plans, kept, latest, kept.size)
 }
 
 // Whichever way it's poured next, the save gives the game that this pouring would have at first.
@@ -335,8 +333,6 @@ pub proof fn pouring_again_is_as_at_first(
       game == poured
     }
   }
-
-  earlier_weeks_agree(summer, plans, kept, other, kept.size)
 }
 
 // The game after a save's first `weeks`, and whether the replay can go on from there.
@@ -367,17 +363,4 @@ proof fn stays_stopped(summer: Summer, plans: [Plan], pourings: [Pouring], stop:
   }
 
   if stop < weeks { stays_stopped(summer, plans, pourings, stop, weeks - 1) }
-}
-
-proof fn earlier_weeks_agree(
-  summer: Summer,
-  plans: [Plan],
-  kept: [Pouring],
-  latest: Pouring,
-  weeks: Int,
-) {
-  require 0 <= weeks <= kept.size
-  claim replayed(summer, plans, kept + [latest], weeks) == replayed(summer, plans, kept, weeks)
-
-  if weeks > 0 { earlier_weeks_agree(summer, plans, kept, latest, weeks - 1) }
 }
