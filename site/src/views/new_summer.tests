@@ -1,4 +1,4 @@
-import test_tabs { css, open_blank_tab }
+import test_tabs { css, open_blank_tab, wait }
 import ../player { diary_text, opening, open_save, place, resume, send, two_jar_text }
 import ../rules/samples { plans_from }
 
@@ -59,4 +59,18 @@ test "a link doesn't wipe out the first week's nectar either" {
   waiting = two_jar_text(7, opening[..1], [])
   tab = open_save(waiting, address: "/?summer=9")
   expect tab.count(css("dialog")) == 1 and tab.stored(:local, "diary") == waiting
+}
+
+test "no run of Enters or spaces clears a summer, on New summer or after a link" {
+  set_time_limit(120s)
+  (key, address) = (each("enter", "space"), each("/", "/?summer=9"))
+  saved = two_jar_text(7, opening, [[], [], []])
+  tab = open_save(saved, address: address)
+  if address == "/" { tab.focus("New summer") }
+  for pause in List.filled(6, 100ms) + List.filled(6, 2s) {
+    tab.press(key)
+    wait(pause)
+    expect tab.texts(css("#date b, #coins")) == ["Week 4", "216 coins"]
+    expect tab.stored(:local, "diary") == saved
+  }
 }
