@@ -1,4 +1,4 @@
-import test_tabs { css, open_blank_tab, wait }
+import test_tabs { BrowserTab, css, open_blank_tab, wait }
 import ../player { diary_text, opening, open_save, place, resume, send, two_jar_text }
 import ../rules/samples { plans_from }
 
@@ -72,5 +72,53 @@ test "no run of Enters or spaces clears a summer, on New summer or after a link"
     wait(pause)
     expect tab.texts(css("#date b, #coins")) == ["Week 4", "216 coins"]
     expect tab.stored(:local, "diary") == saved
+  }
+}
+
+// The ways in which the dialog can come to be open over a game of summer 7.
+type Occasion =
+  | first_dice_rolling
+  | nectar_waiting
+  | summers_end
+  | link_to_waiting_nectar
+  | link_to_summers_end
+  | played_in_another_tab
+  | played_while_frozen
+
+fn ask_on(occasion: Occasion) -> BrowserTab {
+  (waiting, finished) = (two_jar_text(7, opening, [[], []]), diary_text(7, plans_from([:sunspur])))
+  tab = match occasion {
+    :nectar_waiting => open_save(waiting)
+    :summers_end => open_save(finished)
+    :link_to_waiting_nectar => return open_save(waiting, address: "/?summer=9")
+    :link_to_summers_end => return open_save(finished, address: "/?summer=9")
+    else => resume(7, [])
+  }
+
+  if occasion == :first_dice_rolling { send(tab, opening[0]) }
+  tab.press_in(if occasion == :summers_end { "Play another summer" } else { "New summer" }, "enter")
+  if occasion is :played_in_another_tab | :played_while_frozen {
+    tab.store(:local, "diary", waiting, is_heard: occasion == :played_in_another_tab)
+  }
+
+  // This Enter was meant for an unplayed summer, and makes the tab catch up.
+  if occasion == :played_while_frozen { tab.press("enter") }
+  tab
+}
+
+test "whenever there's a game to clear, the dialog warns of it, and Enters and spaces leave it be" {
+  set_time_limit(240s)
+  tab = ask_on(Occasion.all[each(0..Occasion.all.size)])
+  saved = tab.stored(:local, "diary")
+  expect saved is some(text) and text.contains("sunspur")
+  expect tab.texts(css("dialog p")) == ["This clears the shelf from summer no. 7."]
+
+  // Each key follows each, both at once and after a pause.
+  for pause in [0s, 2s] {
+    for key in ["enter", "enter", "space", "space", "enter"] {
+      tab.press(key)
+      wait(pause)
+      expect tab.stored(:local, "diary") == saved
+    }
   }
 }
