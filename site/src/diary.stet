@@ -35,6 +35,9 @@ pub live game = @slot.value.replay()
 live flown_plans: List<Plan> = @slot.value.plans[..@game.weeks_flown]
 pub live latest_plan: Plan = @flown_plans.last() else []
 
+// Whether beginning a summer would clear anything.
+pub live has_game = @game.weeks_flown > 0
+
 pub fn before_latest_week() -> Game {
   Game.replay(@game.summer(), @flown_plans[..max(0, @flown_plans.size - 1)], @game.pourings)
 }

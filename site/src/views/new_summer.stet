@@ -20,7 +20,7 @@ task follow_link {
     return
   }
 
-  if session.game.weeks_flown == 0 and session.begin(summer) { return }
+  if not diary.has_game and session.begin(summer) { return }
   if summer != session.game.summer() { @proposed = summer }
 }
 
@@ -42,6 +42,14 @@ pub view NewSummerDialog() {
 view Chooser(suggestion: Summer) {
   var choice: Summer? = suggestion
 
+  // A stray Enter or space mustn't clear a game, even one that another tab plays while this is
+  // open.
+  task prefer_canceling {
+    run while diary.has_game
+
+    Window.focus("cancel-summer")
+  }
+
   fn begin() {
     if session.begin(@choice else return) {
       @proposed = none
@@ -50,7 +58,11 @@ view Chooser(suggestion: Summer) {
     }
   }
 
-  <dialog.Dialog aria-label="A new summer" on.close={@proposed = none}>
+  <dialog.Dialog
+    aria-label="A new summer"
+    aria-describedby="what-is-cleared"
+    on.close={@proposed = none}
+  >
     <h2>"A new summer"</h2>
     <form on.submit={begin()}>
       <label>
@@ -58,11 +70,11 @@ view Chooser(suggestion: Summer) {
         <input inputmode="numeric" value={edit @choice}/>
         <small>"From 1 to 99999. The same number always has the same blooms."</small>
       </label>
-      if session.game.weeks_flown > 0 {
-        <p>"This clears the shelf from summer no. {session.game.summer()}."</p>
+      if diary.has_game {
+        <p id="what-is-cleared">"This clears the shelf from summer no. {session.game.summer()}."</p>
       }
       <footer>
-        <button type="button" on.click={@proposed = none}>"Cancel"</button>
+        <button id="cancel-summer" type="button" on.click={@proposed = none}>"Cancel"</button>
         <button class="primary" disabled={@choice is none}>"Begin"</button>
       </footer>
     </form>

@@ -122,3 +122,24 @@ test "whenever there's a game to clear, the dialog warns of it, and Enters and s
     }
   }
 }
+
+test "the keyboard alone begins a summer, by Begin or by typing its number" {
+  set_time_limit(120s)
+  is_typed = each(false, true)
+  tab = resume(7, opening)
+  tab.press_in("New summer", "enter")
+  suggested = tab.value(css("dialog input")).to_int() else panic("a summer should be suggested")
+  for key in if is_typed { ["shift+tab", "1", "2", "enter"][..] } else { ["tab", "space"][..] } {
+    tab.press(key)
+  }
+
+  expect tab.texts(css("#date b, #coins, dialog")) == ["Week 1", "0 coins"]
+  expect tab.stored(:local, "diary") == two_jar_text(if is_typed { 12 } else { suggested }, [], [])
+}
+
+test "with no game to clear, the dialog opens at its number" {
+  set_time_limit(120s)
+  tab = resume(7, [])
+  tab.press_in("New summer", "enter")
+  expect tab.is_focused(css("dialog input")) and tab.count(css("dialog p")) == 0
+}
