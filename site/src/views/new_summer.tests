@@ -143,3 +143,40 @@ test "with no game to clear, the dialog opens at its number" {
   tab.press_in("New summer", "enter")
   expect tab.is_focused(css("dialog input")) and tab.count(css("dialog p")) == 0
 }
+
+const resumes = "Part of your saved game couldn’t be used. It resumes at week 1."
+
+fn cut_save() -> Text {
+  two_jar_text(7, [opening[0][..1], opening[1], opening[2]], [[], [], []])
+}
+
+test "a link asks before it clears a save whose first week can't be played" {
+  set_time_limit(120s)
+  misnamed = two_jar_text(7, opening, [[], [], []]).replace("plans", "plan")
+  damaged = each(cut_save(), misnamed)
+  tab = open_save(damaged, address: "/?summer=9")
+  expect tab.texts(css("dialog p")) == ["This clears the shelf from summer no. 7."]
+  expect tab.value(css("dialog input")) == "9"
+  tab.click("Cancel")
+  expect tab.texts(css("#date b, #save-notice p, dialog")) == ["Week 1", resumes]
+  expect tab.stored(:local, "diary") == damaged
+
+  tab.visit("/?summer=9")
+  tab.click("Begin")
+  expect tab.texts(css("#date b, #save-notice p, dialog")) == ["Week 1"]
+  expect tab.stored(:local, "diary") == two_jar_text(9, [], [])
+}
+
+test "a link to a damaged save's own summer asks nothing and saves nothing" {
+  set_time_limit(120s)
+  tab = open_save(cut_save(), address: "/?summer=7")
+  expect tab.texts(css("#save-notice p, dialog")) == [resumes]
+  expect tab.stored(:local, "diary") == cut_save()
+}
+
+test "a sound save with no bees sent gives way to a link at once" {
+  set_time_limit(120s)
+  tab = open_save(each(diary_text(7, []), two_jar_text(7, [], [])), address: "/?summer=9")
+  expect tab.count(css("#save-notice, dialog")) == 0
+  expect tab.stored(:local, "diary") == two_jar_text(9, [], [])
+}
