@@ -316,3 +316,62 @@ test "on a small phone, the notice is in view and covers nothing" with test_tabs
   expect notice.y >= 0.0 and not tab.overflows_horizontally(css("html, #save-notice"))
   expect not tab.bounding_boxes(css("header, .meadow, .controls")).any(box => box.overlaps(notice))
 }
+
+// Each of these can be read, and has bees sent in it.
+fn saves_with_bees() -> List<Text> {
+  var saves = List<Text>()
+  for week, plan in opening[..2] {
+    for wrong in [[], plan[..1], plan + [:fenstar]] {
+      saves.push(two_jar_text(7, opening[..week] + [wrong] + opening[week + 1..], [[], [], []]))
+    }
+  }
+
+  for sound in [
+    diary_text(7, opening),
+    two_jar_text(7, opening[..1], []),
+    two_jar_text(7, opening, [[], [], []]),
+    two_jar_text(7, opening[..1], [[:duskbell]]),
+  ] {
+    saves.push(sound)
+    for word in ["plans", "open_jars", "pourings"].filter(word => sound.contains(word)) {
+      saves.push(sound.replace(word, "x"))
+    }
+  }
+
+  saves
+}
+
+// The ways in which a summer could be begun over a save by a keeper who hasn't chosen to clear it.
+type Slip = other_link | own_link | enter_after_dismissing | enter_while_frozen
+
+test "a readable save with bees in it stays as it is, whatever its damage, until she chooses Begin"
+    with test_tabs {
+  set_time_limit(240s)
+  slip = each(Slip.other_link, :own_link, :enter_after_dismissing, :enter_while_frozen)
+  unplayed = two_jar_text(7, [], [])
+  tab = open_save(unplayed)
+  for text in saves_with_bees() {
+    tab.store(:local, "diary", unplayed)
+    tab.store(:local, "diary", text, is_heard: slip != :enter_while_frozen)
+    match slip {
+      :other_link => tab.visit("/?summer=9")
+      :own_link => tab.visit("/?summer=7")
+      :enter_after_dismissing => {
+        if tab.is_visible("Dismiss") { tab.click("Dismiss") }
+        tab.press_in("New summer", "enter")
+      }
+      :enter_while_frozen => {
+        tab.press_in("New summer", "enter")
+        tab.press("enter")
+      }
+    }
+
+    expect tab.stored(:local, "diary") == text
+    expect tab.texts(css("dialog p")) == List.filled(
+      if slip == :own_link { 0 } else { 1 },
+      "This clears the shelf from summer no. 7.",
+    )
+    tab.press("enter")
+    expect tab.stored(:local, "diary") == text and tab.count(css("dialog")) == 0
+  }
+}
