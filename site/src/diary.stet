@@ -35,8 +35,10 @@ pub live game = @slot.value.replay()
 live flown_plans: List<Plan> = @slot.value.plans[..@game.weeks_flown]
 pub live latest_plan: Plan = @flown_plans.last() else []
 
-// Whether beginning a summer would clear anything.
-pub live has_game = @game.weeks_flown > 0
+// Whether beginning a summer would clear anything, even weeks that can't be played. Dismissing
+// their notice doesn't change that.
+pub live has_game =
+  @game.weeks_flown > 0 or (@seen_text is some(text) and loss_in(text) is some(:part(_)))
 
 pub fn before_latest_week() -> Game {
   Game.replay(@game.summer(), @flown_plans[..max(0, @flown_plans.size - 1)], @game.pourings)
@@ -64,14 +66,15 @@ pub fn take_back_pouring() -> Pouring? {
   pouring
 }
 
-// A tab that was frozen may have missed another's saves. Then this returns false, and the game
-// catches up with what was saved.
+// A tab that was frozen may have missed another's saves, and one that has just opened may not have
+// seen that part of the save can't be used. Then this returns false, and the tab catches up.
 fn save(summer: Summer, plans: List<Plan>, pourings: List<Pouring>) -> Bool {
   wanted = Diary { summer, plans, open_jars: 2, pourings }
   is_news = look_for_loss()
+  has_unseen_part = is_news and @loss is some(:part(_))
   shown = copy @slot.value
   is_accepted = @slot.change(saved => {
-    if saved != shown { return false }
+    if has_unseen_part or saved != shown { return false }
     saved = wanted
     true
   })

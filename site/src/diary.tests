@@ -249,7 +249,10 @@ test "however a tab comes upon a damaged save, it says so" with test_tabs {
     expect notices(tab) == [unreadable]
   }
 
-  if arrival == :link {
+  if arrival == :link and is_readable {
+    expect tab.stored(:local, "diary") == diary_text(7, [[:sunspur]])
+    tab.click("Cancel")
+  } else if arrival == :link {
     expect tab.stored(:local, "diary") == two_jar_text(9, [], [])
   }
 

@@ -49,7 +49,7 @@ pub live bees_out = if @is_rolling { diary.latest_plan } else { @plan }
 pub live idle_bees = if @is_waiting { 0 } else { @workers - @plan.size }
 pub live is_ready = @idle_bees == 0 and not @plan.is_empty()
 
-// Returns false, and catches up instead, if another tab has saved a game that this one hasn't
+// Returns false, and catches up instead, if the save has a game or damage that this tab hasn't
 // shown.
 pub fn begin(summer: Summer) -> Bool {
   has_begun = diary.begin(summer)

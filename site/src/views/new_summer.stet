@@ -11,7 +11,7 @@ var proposed: Summer? = none
 
 pub fn propose() { @proposed = diary.random_summer() }
 
-// A link never replaces a game without asking, unless nothing has been played in it.
+// A link never replaces a readable save without asking, unless it's sound and no bees were sent.
 task follow_link {
   number = router.query("summer") else return
   router.replace("/")
