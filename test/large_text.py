@@ -1,0 +1,155 @@
+#!/usr/bin/env python3
+"""Checks the built page with the browser's font size raised, which a page test can't do."""
+import functools
+import http.server
+import json
+import os
+import subprocess
+import sys
+import tempfile
+import threading
+
+# The three weeks of player.tests' `opening`.
+OPENING = [
+    ["moonclover", "moonclover", "emberpoppy", "sunspur", "fenstar"],
+    ["blushwort", "blushwort", "blushwort", "moonclover", "moonclover"],
+    ["moonclover", "moonclover", "moonclover", "sunspur", "blushwort"],
+]
+
+# These are defined for every expression that's run in the page.
+HELPERS = """
+const all = selector => [...document.querySelectorAll(selector)]
+const box = element => element.getBoundingClientRect()
+const frame = () => new Promise(requestAnimationFrame)
+const overlaps = (a, b) =>
+  a.left < b.right && b.left < a.right && a.top < b.bottom && b.top < a.bottom
+const lines = element => {
+  const range = document.createRange()
+  range.selectNodeContents(element)
+  return [...range.getClientRects()]
+}
+"""
+
+
+class QuietFiles(http.server.SimpleHTTPRequestHandler):
+    def log_message(self, *_):
+        pass
+
+
+class Tab:
+    """A tab of Chromium, which takes commands on descriptor 3 and answers on 4."""
+
+    def __init__(self, profile, address):
+        program = os.environ.get("CHROME") or os.environ.get("CHROME_PATH") or "chromium"
+        flags = ["--headless", "--hide-scrollbars", "--remote-debugging-pipe"]
+        flags += ["--disable-background-networking", f"--user-data-dir={profile}"]
+        flags += ["--no-sandbox"] * (os.geteuid() == 0)
+        self.browser = subprocess.Popen(
+            ["sh", "-c", 'exec "$@" 3<&0 4>&1 <&- >/dev/null 2>&1', "sh", program, *flags],
+            stdin=subprocess.PIPE, stdout=subprocess.PIPE,
+        )
+        self.address, self.session = address, {}
+        target = self.call("Target.createTarget", url="about:blank")
+        self.session = self.call("Target.attachToTarget", flatten=True, **target)
+        self.call("Page.enable")
+
+    def receive(self):
+        message = bytearray()
+        while (byte := self.browser.stdout.read(1)) != b"\0":
+            assert byte, "Chromium has stopped."
+            message += byte
+        return json.loads(message)
+
+    def call(self, method, **params):
+        command = {"id": 1, "method": method, "params": params, **self.session}
+        self.browser.stdin.write(json.dumps(command).encode() + b"\0")
+        self.browser.stdin.flush()
+        while "id" not in (reply := self.receive()):
+            pass
+        assert "result" in reply, reply
+        return reply["result"]
+
+    def run(self, code):
+        expression = f"(async () => {{ {HELPERS}\n{code} }})()"
+        reply = self.call(
+            "Runtime.evaluate", expression=expression, awaitPromise=True, returnByValue=True
+        )
+        assert "exceptionDetails" not in reply, reply
+        return reply["result"].get("value")
+
+    def visit(self, path):
+        self.call("Page.navigate", url=self.address + path)
+        while self.receive().get("method") != "Page.loadEventFired":
+            pass
+
+    def open_save(self, plans, pourings):
+        save = {"summer": 7, "plans": plans, "open_jars": 2, "pourings": pourings}
+        self.visit("/icon.svg")
+        self.run(f"localStorage.diary = JSON.stringify({json.dumps(save)})")
+        self.visit("/")
+        self.run("while (!all('.meadow').length) await frame()")
+
+    def resize(self, width, height):
+        self.call(
+            "Emulation.setDeviceMetricsOverride",
+            width=width, height=height, deviceScaleFactor=1, mobile=False,
+        )
+
+    def set_font_size(self, size):
+        self.call("Page.setFontSizes", fontSizes={"standard": size})
+        assert self.run("return getComputedStyle(all('html')[0]).fontSize") == f"{size}px"
+
+
+def jar_faults(tab):
+    return tab.run("""
+      const faults = [], pictures = all('#open-jars canvas').map(box)
+      if (pictures.length != 2) faults.push('there should be two pictures')
+      for (const { width } of pictures) {
+        if (width < 50) faults.push(`a picture is ${width} pixels wide`)
+      }
+      for (const words of all('#open-jars :is(h2, li, p)')) {
+        const room = box(words.closest('section')), text = words.textContent
+        for (const line of lines(words)) {
+          if (pictures.some(picture => overlaps(picture, line))) {
+            faults.push(`"${text}" lies over a picture`)
+          }
+          if (line.left < room.left - 1 || line.right > Math.min(room.right + 1, innerWidth)) {
+            faults.push(`"${text}" doesn't fit`)
+          }
+        }
+      }
+      return [...new Set(faults)]
+    """)
+
+
+def check_three_weeks(tab):
+    tab.open_save(OPENING, [[], [], []])
+    tab.set_font_size(24)
+    assert tab.run("return all('#jar-left :is(h2, li, p)').map(words => words.textContent)") == [
+        "Left jar 3 of 30", "Sunspur 3", "13 more Sunspur for 3 coins a drop.",
+    ]
+    for width in [320, 390, 1001, 1280]:
+        tab.resize(width, 800)
+        yield from (f"At size 24 and width {width}, {fault}." for fault in jar_faults(tab))
+
+
+CHECKS = [check_three_weeks]
+
+
+def main():
+    files = functools.partial(QuietFiles, directory=os.environ["SITE"])
+    server = http.server.ThreadingHTTPServer(("127.0.0.1", 0), files)
+    threading.Thread(target=server.serve_forever, daemon=True).start()
+    with tempfile.TemporaryDirectory(ignore_cleanup_errors=True) as profile:
+        tab = Tab(profile, f"http://127.0.0.1:{server.server_port}")
+        try:
+            failures = [failure for check in CHECKS for failure in check(tab)]
+        finally:
+            tab.browser.terminate()
+            tab.browser.wait()
+
+    sys.exit("\n".join(failures) or None)
+
+
+if __name__ == "__main__":
+    main()
