@@ -15,6 +15,10 @@ OPENING = [
     ["blushwort", "blushwort", "blushwort", "moonclover", "moonclover"],
     ["moonclover", "moonclover", "moonclover", "sunspur", "blushwort"],
 ]
+FLOWERS = ["moonclover", "emberpoppy", "duskbell", "sunspur", "blushwort", "fenstar"]
+
+# In summer 7, the last of these brings nectar from every flower.
+FIVE_WEEKS = OPENING + [["moonclover"] * 5, FLOWERS]
 
 # These are defined for every expression that's run in the page.
 HELPERS = """
@@ -82,8 +86,8 @@ class Tab:
         while self.receive().get("method") != "Page.loadEventFired":
             pass
 
-    def open_save(self, plans, pourings):
-        save = {"summer": 7, "plans": plans, "open_jars": 2, "pourings": pourings}
+    def open_save(self, summer, plans, pourings):
+        save = {"summer": summer, "plans": plans, "open_jars": 2, "pourings": pourings}
         self.visit("/icon.svg")
         self.run(f"localStorage.diary = JSON.stringify({json.dumps(save)})")
         self.visit("/")
@@ -123,7 +127,7 @@ def jar_faults(tab):
 
 
 def check_three_weeks(tab):
-    tab.open_save(OPENING, [[], [], []])
+    tab.open_save(7, OPENING, [[], [], []])
     tab.set_font_size(24)
     assert tab.run("return all('#jar-left :is(h2, li, p)').map(words => words.textContent)") == [
         "Left jar 3 of 30", "Sunspur 3", "13 more Sunspur for 3 coins a drop.",
@@ -133,7 +137,24 @@ def check_three_weeks(tab):
         yield from (f"At size 24 and width {width}, {fault}." for fault in jar_faults(tab))
 
 
-CHECKS = [check_three_weeks]
+def check_jars(tab):
+    # The jars are narrowest at 320, and where the layout changes.
+    widths = [*range(320, 500, 20), 381, 390, 640, 1000, 1001, 1170, 1280, 1920]
+    for save, shares in [
+        ((14, [["emberpoppy"] * 5], [[]]), "Emberpoppy 13"),
+        ((7, FIVE_WEEKS, [[], [], [], [], FLOWERS]), "Fenstar 1"),
+    ]:
+        tab.open_save(*save)
+        assert shares in tab.run("return all('#open-jars li').map(row => row.textContent)")
+        for size in range(16, 25):
+            tab.set_font_size(size)
+            for width in widths:
+                tab.resize(width, 800)
+                for fault in jar_faults(tab):
+                    yield f"At size {size} and width {width}, {fault}."
+
+
+CHECKS = [check_three_weeks, check_jars]
 
 
 def main():
