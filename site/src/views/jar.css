@@ -29,5 +29,4 @@
 
 .recipe li {
   margin: 0;
-  white-space: nowrap;
 }

@@ -1,4 +1,5 @@
 .panel {
+  container-type: inline-size;
   display: grid;
   grid-template-columns: repeat(2, minmax(0, 1fr));
   gap: 12px;
@@ -32,22 +33,20 @@ p {
   line-height: 1.25;
 }
 
-/* The flowers' names would squeeze the picture, so they go below, and the hint wraps beside it. */
-@media (max-width: 380px) {
+/* Where large text would squeeze a picture below 56 pixels, all of the words go above and below. */
+@container (width < calc(2 * (6.2rem + 58px) + 12px)) {
   section {
     display: grid;
-    grid-template-columns: minmax(0, 70px) minmax(4.5rem, 1fr);
+    grid-template-columns: minmax(0, 1fr);
     align-content: start;
-    align-items: center;
-    column-gap: 2px;
   }
 
   .contents {
     display: contents;
   }
 
-  h2, section :global(.cells), section :global(.recipe) {
-    grid-column: 1 / -1;
+  h2 small {
+    display: block;
   }
 
   section :global(.recipe) {
@@ -55,12 +54,45 @@ p {
   }
 
   .glass {
-    height: auto;
-    aspect-ratio: 68 / 92;
+    max-width: 76px;
   }
+}
 
-  p {
-    grid-area: 2 / 2;
-    font-size: 0.75rem;
+/* On a small phone the names go below, and the hint wraps beside the picture if there's room. */
+@media (max-width: 380px) {
+  @container (width >= calc(2 * (4.5rem + 58px) + 12px)) {
+    section {
+      display: grid;
+      grid-template-columns: minmax(0, 70px) minmax(4.5rem, 1fr);
+      align-content: start;
+      align-items: center;
+      column-gap: 2px;
+    }
+
+    .contents {
+      display: contents;
+    }
+
+    h2, section :global(.cells), section :global(.recipe) {
+      grid-column: 1 / -1;
+    }
+
+    h2 small {
+      display: inline;
+    }
+
+    section :global(.recipe) {
+      order: 1;
+    }
+
+    .glass {
+      height: auto;
+      aspect-ratio: 68 / 92;
+    }
+
+    p {
+      grid-area: 2 / 2;
+      font-size: 0.75rem;
+    }
   }
 }
