@@ -1,4 +1,4 @@
-import test_tabs { BrowserTab, css, open_blank_tab, wait }
+import test_tabs { BoundingBox, BrowserTab, css, open_blank_tab, wait }
 import ../player { open_save, opening, place, play, resume, send, two_jar_text }
 import ../rules/flowers { Flower }
 import ../rules/pouring { Pouring }
@@ -171,4 +171,70 @@ test "wherever the second half of a double click lands, it neither pours nor cho
   expect tab.texts(css("#nectar [aria-pressed=true]")) == ["Left", "Left", "Left", "Left"]
   expect [0, 1, 2, 3].map(count => is_deliberate(PointerEvent { click_count: count }))
     == [true, true, false, false]
+}
+
+fn is_in_window(box: BoundingBox, height: Int) -> Bool {
+  box.y >= 0.0 and box.y + box.height <= F64(height)
+}
+
+// Whether every match is wholly in the window, and clear of the bars that stay at its foot.
+fn is_in_sight(tab: BrowserTab, target: Str, height: Int) -> Bool {
+  bars = tab.bounding_boxes(css("#nectar footer, .controls"))
+  tab.bounding_boxes(target).all(box => {
+    is_in_window(box, height) and not bars.any(bar => bar.overlaps(box))
+  })
+}
+
+fn can_see_to_pour(tab: BrowserTab, height: Int) -> Bool {
+  is_in_sight(tab, css(".choices li"), height)
+    and ["Pour", css("#coins-after")].all(target => is_in_window(tab.bounding_box(target), height))
+}
+
+fn four_weeks() -> List<List<Flower>> { opening + [List.filled(5, Flower.moonclover)] }
+
+test "on a phone held sideways, six choices and Pour are in view, after landing or taking back" {
+  set_time_limit(120s)
+  height = each(390, 340)
+  tab = resume(7, four_weeks())
+  tab.resize(844, height)
+  expect tab.texts(css("#coins")) == ["285 coins"]
+  send(tab, Flower.all)
+  wait(1s)
+  for _ in 0..2 {
+    expect tab.texts(css(".load, #coins-after")) == [
+      "Moonclover 3 drops", "Emberpoppy 1 drop", "Duskbell 5 drops", "Sunspur 2 drops",
+      "Blushwort 6 drops", "Fenstar 1 drop", "356 coins afterwards",
+    ]
+    expect tab.count(css(".choices button")) == 12 and can_see_to_pour(tab, height)
+    tab.click("Pour")
+    wait(3s)
+    tab.click("Take back")
+  }
+
+  expect can_see_to_pour(tab, height)
+}
+
+// Tabs from the heading through every choice, and back.
+fn expect_focus_in_sight(tab: BrowserTab, height: Int) {
+  names = List.filled_by(tab.count(css(".choices button")), i => {
+    tab.name_of(css(".choices li:nth-child({i / 2 + 1}) button:nth-child({i % 2 + 1})"))
+  })
+
+  for (key, stops) in [("tab", names), ("shift+tab", names.reversed()[1..].list())] {
+    for name in stops {
+      tab.press(key)
+      expect tab.is_focused(name) and is_in_sight(tab, name, height)
+    }
+  }
+}
+
+test "Tab never takes the keeper to a choice that's under Pour" {
+  set_time_limit(120s)
+  (width, height) = each((844, 390), (320, 568))
+  tab = resume(7, [])
+  tab.resize(width, height)
+  send(tab, opening[0])
+  wait(1s)
+  expect tab.count(css(".choices button")) == 8
+  expect_focus_in_sight(tab, height)
 }
