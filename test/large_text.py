@@ -93,6 +93,11 @@ class Tab:
         self.visit("/")
         self.run("while (!all('.meadow').length) await frame()")
 
+    def press(self, key):
+        for kind in ["keyDown", "keyUp"]:
+            code = 9 if key == "Tab" else ord(key.upper())
+            self.call("Input.dispatchKeyEvent", type=kind, key=key, windowsVirtualKeyCode=code)
+
     def resize(self, width, height):
         self.call(
             "Emulation.setDeviceMetricsOverride",
@@ -154,7 +159,31 @@ def check_jars(tab):
                     yield f"At size {size} and width {width}, {fault}."
 
 
-CHECKS = [check_three_weeks, check_jars]
+def check_choices(tab):
+    is_in_sight = """
+      const foot = box(all('#nectar footer')[0])
+      const is_in_sight = element => box(element).top >= 0 && box(element).bottom <= foot.top
+      await frame()
+      return foot.bottom <= innerHeight + 1 &&
+    """.rstrip()
+    for size in [20, 24]:
+        for width, height in [(320, 568), (844, 340), (844, 390), (1280, 500)]:
+            where = f"At size {size} in {width} by {height}"
+            tab.resize(width, height)
+            tab.open_save(7, FIVE_WEEKS, [[]] * 5)
+            tab.set_font_size(size)
+            tab.press("u")
+            if not tab.run(f"{is_in_sight} all('.choices li').filter(is_in_sight).length == 6"):
+                yield f"{where}, the choices aren't all in view."
+
+            tab.run("scrollTo(0, 0)")
+            for stop in range(12):
+                tab.press("Tab")
+                if not tab.run(f"{is_in_sight} all('.choices :focus').some(is_in_sight)"):
+                    yield f"{where}, choice {stop + 1} has the focus out of sight."
+
+
+CHECKS = [check_three_weeks, check_jars, check_choices]
 
 
 def main():

@@ -238,3 +238,32 @@ test "Tab never takes the keeper to a choice that's under Pour" {
   expect tab.count(css(".choices button")) == 8
   expect_focus_in_sight(tab, height)
 }
+
+test "in any window, however it was scrolled, all the choices come into view, and stay so for Tab" {
+  set_time_limit(240s)
+  (width, height) = each((320, 568), (568, 320), (667, 375), (844, 340), (1001, 400), (1920, 500))
+  plans = plans_from(Flower.all)
+  tab = open_blank_tab()
+  if width < 1000 { tab.add_touch_screen() }
+  tab.set_frame_rate(2)
+  tab.visit("/")
+  tab.resize(width, height)
+
+  // Week 20 is taken back from the summer's end.
+  for (weeks, scroll) in [(four_weeks(), -3000.0), (plans[..9], 3000.0), (plans[..19], 300.0)] {
+    tab.store(:local, "diary", two_jar_text(7, weeks, List.filled(weeks.size, Pouring())))
+    for keys in [List.filled_by(7, bee => "{bee % 6 + 1}") + ["s"], ["u"]] {
+      tab.scroll_by(css("#shelf"), 0.0, scroll)
+      for key in keys { tab.press(key) }
+      wait(1s)
+      expect can_see_to_pour(tab, height)
+      if keys == ["u"] { continue }
+      tab.press("p")
+      wait(2s)
+    }
+
+    // Now the choices begin under Pour, or below the window.
+    tab.scroll_by(css("#nectar footer"), 0.0, -3000.0)
+    expect_focus_in_sight(tab, height)
+  }
+}
