@@ -39,12 +39,22 @@ view Page() {
 }
 
 view Board() {
-  // On a narrow screen the jars move above the meadow, and the page may be scrolled past them.
+  // On a narrow screen the jars move above the meadow, and the page may be scrolled past them. If a
+  // short one can't show the choices too, it shows those instead.
   task show_jars {
     run while session.is_at_jars
     restart on session.is_waiting
 
     Window.scroll_into_view("open-jars")
+    if session.is_waiting { Window.scroll_into_view("choices") }
+  }
+
+  // Pouring drops the rest of a damaged save, so a new notice is shown ahead of the choices.
+  task show_notice {
+    restart on diary.loss
+
+    if not session.is_waiting { return }
+    Window.scroll_into_view(if diary.loss is none { "choices" } else { "save-notice" })
   }
 
   <div class="board" class.is-at-jars={session.is_at_jars}>

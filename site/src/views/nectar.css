@@ -83,6 +83,11 @@ footer {
   background: var(--paper);
 }
 
+/* Scrolling to the choices, or tabbing to one, brings them clear of that footer. */
+.choices, .choices button {
+  scroll-margin-block: 4px 3.5rem;
+}
+
 footer b {
   font: bold 1.2rem var(--font-heading);
 }

@@ -17,7 +17,7 @@ pub view Nectar() {
 
   <section id="nectar" class="panel">
     <h2 tabindex="-1" autofocus>"Waiting nectar " <small>"Choose a jar for each."</small></h2>
-    <ul class="choices">
+    <ul id="choices" class="choices">
       for flower in flowers_in(@game.waiting) { <Choice flower={flower}/> }
     </ul>
     <div class="preview">

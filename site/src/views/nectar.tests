@@ -267,3 +267,14 @@ test "in any window, however it was scrolled, all the choices come into view, an
     expect_focus_in_sight(tab, height)
   }
 }
+
+test "in a short window a damaged save's notice is seen first, and then the choices" {
+  set_time_limit(120s)
+  tab = resume(7, [])
+  tab.resize(844, 340)
+  tab.store(:local, "diary", two_jar_text(7, opening, []))
+  if each(false, true) { tab.reload() }
+  expect is_in_sight(tab, css("#save-notice"), 340)
+  tab.click("Dismiss")
+  expect can_see_to_pour(tab, 340)
+}

@@ -4,6 +4,7 @@ div {
   justify-content: space-between;
   gap: 12px;
   border: 2px solid var(--honey);
+  scroll-margin-top: 12px;
 }
 
 button {
