@@ -1,5 +1,5 @@
-import test_tabs { BoundingBox, BrowserTab, css }
-import ../player { place, resume }
+import test_tabs { BoundingBox, BrowserTab, css, wait }
+import ../player { opening, place, play, resume }
 import ../rules/samples { plans_from }
 import ../rules/flowers { Flower }
 
@@ -69,4 +69,25 @@ test "a sign's news has no dot on a phone, where it takes two lines" {
   expect tab.has_text(css("#moonclover small"), " · fresh")
   tab.resize(each(320, 390), 844)
   expect tab.has_text(css("#moonclover small"), "fresh") and not tab.has_text(css(".meadow"), "·")
+}
+
+test "five taps on one spot, begun while the nectar runs in, place five bees" {
+  set_time_limit(120s)
+  tab = resume(7, opening[..2])
+  tab.resize(768, 1024)
+  play(tab, opening[2])
+  wait(200ms)
+  patch = tab.bounding_box(css("#moonclover"))
+  for _ in 0..5 {
+    page = tab.bounding_box(css("main"))
+    (x, y) = (patch.x + patch.width / 2.0, patch.y + patch.height / 2.0)
+    tab.finger_down(css("main"), x - page.x, y - page.y)
+    tab.finger_up()
+    expect tab.bounding_box(css("#moonclover")) == patch
+    wait(500ms)
+  }
+
+  expect tab.texts(css("#date b, #coins, #moonclover .party")) == ["Week 4", "216 coins", "5"]
+  wait(3s)
+  expect tab.bounding_box(css("#moonclover")) == patch
 }
