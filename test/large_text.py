@@ -183,7 +183,31 @@ def check_choices(tab):
                     yield f"{where}, choice {stop + 1} has the focus out of sight."
 
 
-CHECKS = [check_three_weeks, check_jars, check_choices]
+def check_meadow(tab):
+    # Taking back and pouring again starts the nectar running in.
+    for size in [20, 24]:
+        tab.open_save(7, FIVE_WEEKS, [[], [], [], [], FLOWERS])
+        tab.set_font_size(size)
+        for width in [320, 360, 390, 440, 641, 768, 1001, 1280, 1920]:
+            tab.resize(width, 800)
+            for keys in ["c", "up"]:
+                for key in keys:
+                    tab.press(key)
+                    tab.run("await frame()")
+                if tab.run("""
+                  const layout = () => JSON.stringify(all('.meadow, .plot').map(box))
+                  const before = layout()
+                  for (const plot of all('.plot')) {
+                    plot.click()
+                    await frame()
+                    if (layout() != before) return true
+                  }
+                  return all('.party').length != 6
+                """):
+                    yield f"At size {size} and width {width}, a bee moved the meadow after {keys!r}."
+
+
+CHECKS = [check_three_weeks, check_jars, check_choices, check_meadow]
 
 
 def main():

@@ -1,5 +1,5 @@
 import test_tabs { BoundingBox, BrowserTab, css, wait }
-import ../player { opening, place, play, resume }
+import ../player { opening, place, play, resume, two_jar_text }
 import ../rules/samples { plans_from }
 import ../rules/flowers { Flower }
 
@@ -90,4 +90,78 @@ test "five taps on one spot, begun while the nectar runs in, place five bees" {
   expect tab.texts(css("#date b, #coins, #moonclover .party")) == ["Week 4", "216 coins", "5"]
   wait(3s)
   expect tab.bounding_box(css("#moonclover")) == patch
+}
+
+// The moments at which a first bee can be placed.
+type Opening = at_rest | jars_filling | jar_sealing | dry_dice_rolling | dry_dice_after_pouring
+
+fn reach(tab: BrowserTab, moment: Opening) {
+  five_weeks = opening + [List.filled(5, Flower.moonclover), Flower.all]
+
+  // In summer 8, Sunspur has nothing in the first two weeks.
+  dry = ["4", "4", "4", "4", "4", "s"]
+  (save, keys): (Text, List<Str>) = match moment {
+    :at_rest => (two_jar_text(7, opening, [[], [], []]), [])
+    :jars_filling => (two_jar_text(7, five_weeks, [[], [], [], [], Flower.all]), ["u", "p"])
+    :jar_sealing => (two_jar_text(7, opening[..2], [[]]), ["p"])
+    :dry_dice_rolling => (two_jar_text(8, [], []), dry.list())
+    :dry_dice_after_pouring => (two_jar_text(8, [List.filled(5, :moonclover)], []), ["p"] + dry)
+  }
+
+  tab.store(:local, "diary", save)
+  for key in keys { tab.press(key) }
+}
+
+fn layout(tab: BrowserTab) -> List<BoundingBox> { tab.bounding_boxes(css(".meadow, .plot")) }
+
+test "however and whenever bees are placed, the meadow holds still, and until they're sent" {
+  set_time_limit(240s)
+  (width, height) = each((320, 568), (380, 900), (768, 1024), (844, 390), (1001, 640), (1280, 800))
+  tab = resume(7, [])
+  tab.resize(width, height)
+  for i, moment in Opening.all {
+    for j, scroll in [-3000.0, 3000.0] {
+      tab.store(:local, "diary", two_jar_text(1, [], []))
+      reach(tab, moment)
+      wait(100ms)
+      tab.scroll_by(css("header h1"), 0.0, scroll)
+      before = layout(tab)
+
+      // The scout's advice can't be followed while the dice roll.
+      tab.press(if i < 3 { ["f", "a", "2"][(i + j) % 3] } else { "2" })
+      expect tab.count(css(".party")) > 0 and layout(tab) == before
+      wait(1500ms)
+      expect layout(tab) == before
+      for key in ["c", "6"] {
+        tab.press(key)
+        expect layout(tab) == before
+      }
+    }
+  }
+}
+
+test "a notice that comes while bees are placed doesn't move the meadow" {
+  set_time_limit(120s)
+  tab = resume(7, opening)
+  tab.resize(each(390, 1280), each(800, 1400))
+  tab.press("1")
+  before = layout(tab)
+  tab.store(:local, "diary", "honey")
+  expect tab.bounding_box(css("#save-notice")).y >= 0.0 and layout(tab) == before
+}
+
+test "left alone after pouring, the keeper sees the nectar run in, and then the meadow" {
+  set_time_limit(120s)
+  (width, height) = each((320, 568), (768, 1024), (844, 340))
+  tab = resume(7, opening[..1])
+  tab.resize(width, height)
+
+  // The week before, she didn't wait.
+  play(tab, opening[1])
+  play(tab, opening[2])
+  wait(200ms)
+  window = BoundingBox { x: 0.0, y: 0.0, width: F64(width), height: F64(height) }
+  expect is_within(tab.bounding_box(css("#open-jars")), window) and not tab.is_visible("216 coins")
+  wait(3s)
+  expect tab.is_visible("216 coins") and 0.0 <= tab.bounding_box(css(".meadow")).y < 100.0
 }
