@@ -2,7 +2,10 @@
   --height: min(100dvh - 212px, 760px);
   --controls: 50px;
   display: grid;
-  grid-template: minmax(0, 1fr) auto / minmax(0, 1fr) clamp(350px, 31vw, 400px);
+
+  /* A long side column runs on below the buttons. Neither it nor their words resize the meadow. */
+  grid-template-rows: minmax(max(480px, var(--height) - var(--controls)), auto) 1fr;
+  grid-template-columns: minmax(0, 1fr) clamp(350px, 31vw, 400px);
   gap: 10px 16px;
   min-height: var(--height);
   overflow-anchor: none;
@@ -13,13 +16,6 @@ aside {
   flex-direction: column;
   grid-area: 1 / 2 / 3 / 3;
   gap: 10px;
-}
-
-@media (min-width: 1001px) {
-  /* A long list of nectar runs on below the buttons, and doesn't stretch the meadow. */
-  .is-at-jars {
-    grid-template-rows: max(480px, var(--height) - var(--controls)) 1fr;
-  }
 }
 
 @media (1001px <= width <= 1166px) {

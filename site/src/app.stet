@@ -5,6 +5,7 @@ import widgets/tooltips
 import ./diary
 import ./keys
 import ./session
+import ./views/anchor { MeadowAnchor }
 import ./views/bloom_chart { BloomChart }
 import ./views/controls { Controls }
 import ./views/masthead { Masthead }
@@ -29,7 +30,7 @@ view Page() {
   >
     <Masthead/>
     <SaveNotice/>
-    if session.ending is some(ending) { <Takings ending={ending}/> } else { <Board/> }
+    if session.ending is some(ending) { <Takings ending={ending}/> } else { <MeadowAnchor><Board/></MeadowAnchor> }
     <Shelf/>
     if session.ending is some(ending) { <BloomChart ending={ending}/> }
     <NewSummerDialog/>

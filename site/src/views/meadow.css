@@ -56,7 +56,7 @@
 /* There's always room for the count, so that nothing moves when a bee is placed. */
 .sign {
   display: grid;
-  grid-template: "name count" "news count" / minmax(0, 1fr) minmax(40px, auto);
+  grid-template: "name count" "news count" / minmax(0, 1fr) 40px;
   align-items: center;
   width: min(100%, 212px);
   padding: 4px 5px 4px 10px;
@@ -90,14 +90,21 @@
   display: flex;
   grid-area: count;
   align-items: center;
+  justify-content: center;
   gap: 4px;
-  width: auto;
+  width: 100%;
   height: 30px;
-  padding: 0 7px;
+  padding: 0;
   border-radius: 7px;
   background: var(--honey);
   font-weight: bold;
   touch-action: manipulation;
+}
+
+/* Large text enlarges only the number, so that the count still fits its room. */
+.party :global(svg) {
+  width: 14px;
+  height: 14px;
 }
 
 /* On a narrow sign the name has the top line to itself, and the news takes two with no dot. */

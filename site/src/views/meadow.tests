@@ -98,18 +98,17 @@ type Opening = at_rest | jars_filling | jar_sealing | dry_dice_rolling | dry_dic
 fn reach(tab: BrowserTab, moment: Opening) {
   five_weeks = opening + [List.filled(5, Flower.moonclover), Flower.all]
 
-  // In summer 8, Sunspur has nothing in the first two weeks.
-  dry = ["4", "4", "4", "4", "4", "s"]
-  (save, keys): (Text, List<Str>) = match moment {
-    :at_rest => (two_jar_text(7, opening, [[], [], []]), [])
-    :jars_filling => (two_jar_text(7, five_weeks, [[], [], [], [], Flower.all]), ["u", "p"])
-    :jar_sealing => (two_jar_text(7, opening[..2], [[]]), ["p"])
-    :dry_dice_rolling => (two_jar_text(8, [], []), dry.list())
-    :dry_dice_after_pouring => (two_jar_text(8, [List.filled(5, :moonclover)], []), ["p"] + dry)
+  // Blushwort brings nothing in week 1 of summer 1, and nor does Sunspur in week 2 of summer 8.
+  (save, keys) = match moment {
+    :at_rest => (two_jar_text(7, opening, [[], [], []]), "")
+    :jars_filling => (two_jar_text(7, five_weeks, [[], [], [], [], Flower.all]), "up")
+    :jar_sealing => (two_jar_text(7, opening[..2], [[]]), "p")
+    :dry_dice_rolling => (two_jar_text(1, [], []), "55555s")
+    :dry_dice_after_pouring => (two_jar_text(8, [List.filled(5, :moonclover)], []), "p44444s")
   }
 
   tab.store(:local, "diary", save)
-  for key in keys { tab.press(key) }
+  for key in keys.chars { tab.press("{key}") }
 }
 
 fn layout(tab: BrowserTab) -> List<BoundingBox> { tab.bounding_boxes(css(".meadow, .plot")) }
@@ -121,7 +120,7 @@ test "however and whenever bees are placed, the meadow holds still, and until th
   tab.resize(width, height)
   for i, moment in Opening.all {
     for j, scroll in [-3000.0, 3000.0] {
-      tab.store(:local, "diary", two_jar_text(1, [], []))
+      tab.store(:local, "diary", two_jar_text(2, [], []))
       reach(tab, moment)
       wait(100ms)
       tab.scroll_by(css("header h1"), 0.0, scroll)
@@ -147,7 +146,7 @@ test "a notice that comes while bees are placed doesn't move the meadow" {
   tab.press("1")
   before = layout(tab)
   tab.store(:local, "diary", "honey")
-  expect tab.bounding_box(css("#save-notice")).y >= 0.0 and layout(tab) == before
+  expect tab.bounding_box(css("#save-notice p")).y >= 0.0 and layout(tab) == before
 }
 
 test "left alone after pouring, the keeper sees the nectar run in, and then the meadow" {

@@ -1,0 +1,6 @@
+.length {
+  position: absolute;
+  top: 0;
+  width: 1px;
+  visibility: hidden;
+}
