@@ -30,7 +30,11 @@ view Page() {
   >
     <Masthead/>
     <SaveNotice/>
-    if session.ending is some(ending) { <Takings ending={ending}/> } else { <MeadowAnchor><Board/></MeadowAnchor> }
+    if session.ending is some(ending) {
+      <Takings ending={ending}/>
+    } else {
+      <MeadowAnchor><Board/></MeadowAnchor>
+    }
     <Shelf/>
     if session.ending is some(ending) { <BloomChart ending={ending}/> }
     <NewSummerDialog/>

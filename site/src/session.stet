@@ -19,8 +19,8 @@ var stage = Stage.choosing
 pub var plan: Plan = []
 pub var sent_right: Pouring = []
 
-// On a narrow screen, leaving the jars moves the meadow. So if a bee is placed while nectar runs in,
-// the page stays as it's laid out until the next pouring.
+// On a narrow screen, leaving the jars moves the meadow. So if a bee is placed while nectar runs
+// in, the page stays as it's laid out until the next pouring.
 var stays_at_jars = false
 
 pub live is_rolling = @stage is :rolling(_)

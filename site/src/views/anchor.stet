@@ -34,7 +34,9 @@ task let_go {
   @least_scroll = 0.0
 }
 
-fn meadow_top() -> F64 { page.rect(".meadow")?.y else panic("the meadow should be drawn") }
+fn meadow_top() -> F64 {
+  page.rect(".meadow")?.y else panic("the meadow should be drawn")
+}
 
 pub view MeadowAnchor(children: view()) {
   <div style.margin-top="{@gap}px">
