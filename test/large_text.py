@@ -207,7 +207,22 @@ def check_meadow(tab):
                     yield f"At size {size} and width {width}, a bee moved the meadow after {keys!r}."
 
 
-CHECKS = [check_three_weeks, check_jars, check_choices, check_meadow]
+def check_dry_week(tab):
+    # These bees bring nothing, so the next can be placed as their dice roll, which changes a sign.
+    layout = "await frame(); return JSON.stringify(all('.meadow, .patch').map(box))"
+    for width in [320, 390, 641, 768, 1001, 1280]:
+        tab.resize(width, 640)
+        tab.open_save(1, [], [])
+        tab.set_font_size(24)
+        for key in "55555s":
+            tab.press(key)
+        before = tab.run(layout)
+        tab.press("1")
+        if tab.run(layout) != before or tab.run("return all('.party').length") != 1:
+            yield f"At size 24 and width {width}, a bee moved the meadow after a dry week."
+
+
+CHECKS = [check_three_weeks, check_jars, check_choices, check_meadow, check_dry_week]
 
 
 def main():
