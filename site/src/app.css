@@ -4,7 +4,7 @@
   display: grid;
 
   /* A long side column runs on below the buttons. Neither it nor their words resize the meadow. */
-  grid-template-rows: minmax(max(480px, var(--height) - var(--controls)), auto) 1fr;
+  grid-template-rows: max(480px, var(--height) - var(--controls)) 1fr;
   grid-template-columns: minmax(0, 1fr) clamp(350px, 31vw, 400px);
   gap: 10px 16px;
   min-height: var(--height);

@@ -23,11 +23,12 @@
   padding: 114px 16px 10px;
 }
 
+/* A taller sign takes its room from the plot, so that the patches hold still. */
 .patch {
   container-type: inline-size;
   position: relative;
   display: grid;
-  grid-template: minmax(116px, 1fr) auto / minmax(0, 1fr);
+  grid-template: minmax(0, 1fr) auto / minmax(0, 1fr);
   justify-items: center;
 }
 
@@ -131,10 +132,8 @@
     padding-inline: 8px;
   }
 
-  /* A taller sign takes its room from the plot, so that the meadow needs no more scrolling. */
   .patch {
-    grid-template-rows: minmax(82px, 1fr) auto;
-    min-height: 136px;
+    min-height: calc(82px + 3.375rem);
   }
 
   .sign {
