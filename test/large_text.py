@@ -52,17 +52,21 @@ class Tab:
             ["sh", "-c", 'exec "$@" 3<&0 4>&1 <&- >/dev/null 2>&1', "sh", program, *flags],
             stdin=subprocess.PIPE, stdout=subprocess.PIPE,
         )
-        self.address, self.session = address, {}
+        self.address, self.session, self.loaded = address, {}, set()
         target = self.call("Target.createTarget", url="about:blank")
         self.session = self.call("Target.attachToTarget", flatten=True, **target)
         self.call("Page.enable")
+        self.call("Page.setLifecycleEventsEnabled", enabled=True)
 
     def receive(self):
         message = bytearray()
         while (byte := self.browser.stdout.read(1)) != b"\0":
             assert byte, "Chromium has stopped."
             message += byte
-        return json.loads(message)
+        news = json.loads(message)
+        if news.get("method") == "Page.lifecycleEvent" and news["params"]["name"] == "load":
+            self.loaded.add(news["params"]["loaderId"])
+        return news
 
     def call(self, method, **params):
         command = {"id": 1, "method": method, "params": params, **self.session}
@@ -82,9 +86,9 @@ class Tab:
         return reply["result"].get("value")
 
     def visit(self, path):
-        self.call("Page.navigate", url=self.address + path)
-        while self.receive().get("method") != "Page.loadEventFired":
-            pass
+        loader = self.call("Page.navigate", url=self.address + path)["loaderId"]
+        while loader not in self.loaded:
+            self.receive()
 
     def open_save(self, summer, plans, pourings):
         save = {"summer": summer, "plans": plans, "open_jars": 2, "pourings": pourings}
