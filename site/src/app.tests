@@ -1,6 +1,7 @@
 import test_tabs { css, open_tab, wait }
-import ./player { opening, place, play, resume, send, two_jar_text }
+import ./player { place, play, resume, send }
 import ./rules/samples { plans_from }
+import ./saves { opening, save_text }
 
 with test_tabs
 
@@ -49,8 +50,7 @@ test "a double click sends the bees once, and doesn't pour" {
   place(tab, opening[0])
   tab.double_click("Send the bees")
   wait(3s)
-  expect tab.is_visible("Week 1")
-    and tab.stored(:local, "diary") == two_jar_text(7, opening[..1], [])
+  expect tab.is_visible("Week 1") and tab.stored(:local, "diary") == save_text(7, opening[..1], [])
 }
 
 test "Same again leaves a new bee to place when the colony grows" {
@@ -156,7 +156,7 @@ test "a new summer can be begun when nothing can be saved, and is saved once the
   expect tab.is_visible("Week 1")
   tab.set_storage_full(false)
   play(tab, opening[0])
-  expect tab.stored(:local, "diary") == two_jar_text(12, opening[..1], [[]])
+  expect tab.stored(:local, "diary") == save_text(12, opening[..1], [[]])
 }
 
 test "the page fits a phone at the start, in the middle and at the end" {

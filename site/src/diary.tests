@@ -1,6 +1,7 @@
 import test_tabs { BrowserTab, css, open_tab, wait }
-import ./player { diary_text, open_save, opening, place, play, resume, send, two_jar_text }
+import ./player { open_save, place, play, resume, send }
 import ./rules/samples { plans_from }
+import ./saves { Format, one_jar_text, opening, poured_left_text, save_text }
 
 const unreadable = "Your saved game couldn’t be read, so this is a new summer."
 const cut_short = "Part of your saved game couldn’t be used."
@@ -20,11 +21,12 @@ test "a newcomer's first week is saved with its summer, so a reload meets the sa
 }
 
 // A tab that's frozen, or in the back/forward cache, doesn't hear what another tab saves.
-test "a tab that has fallen behind catches up, and doesn't play a recorded week again"
+test "a tab that has fallen behind catches up with an old or new save, and plays no week again"
     with test_tabs {
   set_time_limit(120s)
+  format = each(Format.all)
   tab = resume(7, [])
-  newer = diary_text(each(7, 8), opening)
+  newer = poured_left_text(each(7, 8), opening, format)
   tab.store(:local, "diary", newer, is_heard: false)
   send(tab, opening[1])
   expect tab.stored(:local, "diary") == newer
@@ -35,19 +37,21 @@ test "a tab that has fallen behind catches up, and doesn't play a recorded week 
   expect tab.is_visible("Week 5")
 }
 
-test "a tab that has fallen behind doesn't clear a game that it never showed" with test_tabs {
+test "a tab that has fallen behind doesn't clear an old or new save that it never showed"
+    with test_tabs {
   set_time_limit(120s)
+  format = each(Format.all)
   tab = resume(7, [])
-  tab.store(:local, "diary", diary_text(7, opening), is_heard: false)
+  tab.store(:local, "diary", poured_left_text(7, opening, format), is_heard: false)
   tab.click("New summer")
   tab.type(css("dialog input"), "12")
   tab.click("Begin")
-  expect tab.stored(:local, "diary") == diary_text(7, opening)
+  expect tab.stored(:local, "diary") == poured_left_text(7, opening, format)
   expect tab.is_visible("This clears the shelf from summer no. 7.")
   expect tab.is_visible("The game has moved on in another tab, so nothing was cleared.")
 
   tab.click("Begin")
-  expect tab.stored(:local, "diary") == two_jar_text(12, [], []) and tab.count(css("dialog")) == 0
+  expect tab.stored(:local, "diary") == save_text(12, [], []) and tab.count(css("dialog")) == 0
 }
 
 test "a save that can't be read is announced, until a week is saved in its place" with test_tabs {
@@ -65,31 +69,33 @@ test "a save that can't be read is announced, until a week is saved in its place
   expect tab.is_visible("Week 2") and notices(tab) == []
 }
 
-test "a save with a week that can't be played says where it resumes" with test_tabs {
+test "an old or new save with a week that can't be played says where it resumes" with test_tabs {
   set_time_limit(120s)
-  tab = open_save(diary_text(7, [opening[0], [:sunspur], opening[2]]))
+  format = each(Format.all)
+  tab = open_save(poured_left_text(7, [opening[0], [:sunspur], opening[2]], format))
   expect tab.texts(css("#date, #coins")) == ["Week 2 of 20 · May", "38 coins"]
   expect notices(tab) == ["{cut_short} It resumes at week 2."]
 
-  tab.store(:local, "diary", diary_text(7, opening[..1]), is_heard: false)
+  tab.store(:local, "diary", poured_left_text(7, opening[..1], format), is_heard: false)
   tab.reload()
   expect tab.texts(css("#date, #coins")) == ["Week 2 of 20 · May", "38 coins"]
   expect notices(tab) == []
 }
 
-test "whichever week has too few bees or too many, the notice names the week on show"
+test "whichever week of an old or new save has the wrong bees, the notice names the week on show"
     with test_tabs {
   set_time_limit(120s)
+  format = each(Format.all)
   sound = plans_from([:duskbell, :sunspur])
   tab = resume(7, [])
   for week in 0..=20 {
-    tab.store(:local, "diary", diary_text(7, sound[..week]))
+    tab.store(:local, "diary", poured_left_text(7, sound[..week], format))
     expect notices(tab) == []
 
     // After the last week, even a plan that suited it is one too many.
     plan = sound[min(week, 19)]
     wrong = if week == 20 { plan } else { [[], plan[1..], plan + [:fenstar]][week % 3] }
-    tab.store(:local, "diary", diary_text(7, sound[..week] + [wrong] + sound[week..]))
+    tab.store(:local, "diary", poured_left_text(7, sound[..week] + [wrong] + sound[week..], format))
     if week == 20 {
       expect tab.is_visible("Summer’s end") and notices(tab) == [cut_short]
     } else {
@@ -99,10 +105,10 @@ test "whichever week has too few bees or too many, the notice names the week on 
   }
 }
 
-test "wherever a save is cut off or has a byte spoiled, the keeper is told of the loss"
+test "wherever an old save is cut off or has a byte spoiled, the keeper is told of the loss"
     with test_tabs {
   set_time_limit(240s)
-  sound = diary_text(7, opening[..1])
+  sound = one_jar_text(7, opening[..1])
   tab = resume(7, [])
   for at in 0..sound.size {
     for damaged in ["{sound[..at]}", "{sound[..at]}x{sound[at + 1..]}"] {
@@ -114,13 +120,13 @@ test "wherever a save is cut off or has a byte spoiled, the keeper is told of th
   }
 }
 
-test "wherever a save's pourings are cut off or spoiled, the keeper is told or loses nothing"
+test "wherever a new save is cut off or has a byte spoiled, the keeper is told or loses nothing"
     with test_tabs {
   set_time_limit(240s)
-  sound = two_jar_text(7, opening[..1], [[:sunspur]])
+  sound = save_text(7, opening[..1], [[:sunspur]])
   marker = sound.find_bytes("open_jars") else panic("it should be a two-jar save")
   tab = resume(7, [])
-  for at in marker..sound.size {
+  for at in 0..sound.size {
     tab.store(:local, "diary", sound[..at])
     expect notices(tab).size == 1
     tab.store(:local, "diary", sound)
@@ -128,24 +134,12 @@ test "wherever a save's pourings are cut off or spoiled, the keeper is told or l
 
     // The pourings can be used without the word "open_jars".
     tab.store(:local, "diary", "{sound[..at]}x{sound[at + 1..]}")
-    if at < marker + 9 {
+    if marker <= at < marker + 9 {
       expect notices(tab) == [] and tab.texts(css("#jar-right li")) == ["Sunspur 2"]
     } else {
       expect notices(tab).size == 1
     }
   }
-}
-
-test "a save from when there was one jar opens poured left, and can be played on" with test_tabs {
-  set_time_limit(120s)
-  tab = resume(7, opening)
-  expect tab.texts(css("#date b, #coins, #open-jars :is(small, li), #nectar, #save-notice"))
-    == ["Week 4", "216 coins", "3 of 30", "Sunspur 3", "0 of 30"]
-  expect tab.is_visible("Jar 1: Prize Moonclover, 120 coins")
-  expect tab.is_visible("Jar 2: Mostly Moonclover, 90 coins")
-
-  send(tab, opening[0])
-  expect tab.stored(:local, "diary") == two_jar_text(7, opening + [opening[0]], [[], [], []])
 }
 
 test "a pouring that can't be used leaves its week's nectar waiting" with test_tabs {
@@ -160,21 +154,21 @@ test "a pouring that can't be used leaves its week's nectar waiting" with test_t
   ]
   tab = resume(7, [])
   for (weeks, pourings, week, coins) in cases {
-    tab.store(:local, "diary", two_jar_text(7, opening[..weeks], pourings))
+    tab.store(:local, "diary", save_text(7, opening[..weeks], pourings))
     expect tab.texts(css("#date b, #coins")) == ["Week {week}", "{coins} coins"]
     expect notices(tab) == ["{cut_short} It resumes at week {week}."]
 
     tab.click("Pour")
     expect notices(tab) == []
     expect tab.stored(:local, "diary")
-      == two_jar_text(7, opening[..week], pourings[..week - 1] + [Pouring()])
+      == save_text(7, opening[..week], pourings[..week - 1] + [Pouring()])
   }
 }
 
 test "a misnamed list of pourings isn't taken for a save from when there was one jar"
     with test_tabs {
   set_time_limit(120s)
-  tab = open_save(two_jar_text(7, opening, [[], [], []]).replace("pourings", "pouring"))
+  tab = open_save(save_text(7, opening, [[], [], []]).replace("pourings", "pouring"))
   expect notices(tab) == ["{cut_short} It resumes at week 1."] and tab.is_visible("Pour")
 }
 
@@ -182,7 +176,7 @@ test "a pouring with no nectar to pour is announced" with test_tabs {
   set_time_limit(120s)
   dry: Plan = List.filled(5, Flower.blushwort)
   tab = resume(1, [])
-  for text in [two_jar_text(1, [dry, dry], [[:blushwort]]), two_jar_text(1, [dry], [[], []])] {
+  for text in [save_text(1, [dry, dry], [[:blushwort]]), save_text(1, [dry], [[], []])] {
     tab.store(:local, "diary", text)
     expect tab.is_visible("Week 2") and notices(tab) == ["{cut_short} It resumes at week 2."]
   }
@@ -209,14 +203,19 @@ test "the same nectar waits in every tab, and is poured just once" with test_tab
 
 test "a tab that has fallen behind doesn't pour a week that's been poured" with test_tabs {
   set_time_limit(120s)
-  tab = open_save(two_jar_text(7, opening[..1], []))
-  newer = two_jar_text(7, opening[..2], [[:sunspur]])
+  tab = open_save(save_text(7, opening[..1], []))
+  newer = save_text(7, opening[..2], [[:sunspur]])
   tab.click("Moonclover right")
   tab.store(:local, "diary", newer, is_heard: false)
   tab.click("Pour")
   expect tab.stored(:local, "diary") == newer
   expect tab.texts(css("#date b, #jar-right li, #nectar [aria-pressed=true]"))
     == ["Week 2", "Sunspur 2", "Left", "Left"]
+}
+
+// A save that can't be read, and then an old and a new one whose only week has the wrong bees.
+fn saves_with_no_week(wrong: Plan) -> List<Text> {
+  ["honey", one_jar_text(7, [wrong]), poured_left_text(7, [wrong])]
 }
 
 // The ways in which a tab can come upon a save.
@@ -234,11 +233,12 @@ fn come_upon(text: Str, arrival: Arrival) -> BrowserTab {
   tab
 }
 
-test "however a tab comes upon a damaged save, it says so" with test_tabs {
+test "however a tab comes upon a damaged save, old or new, it says so" with test_tabs {
   set_time_limit(120s)
   arrival = each(Arrival.visit, :link, :other_tab, :frozen_tab, :frozen_newcomer)
-  is_readable = each(false, true)
-  tab = come_upon(if is_readable { diary_text(7, [[:sunspur]]) } else { "honey" }, arrival)
+  damaged = each(saves_with_no_week([:sunspur]))
+  is_readable = damaged != "honey"
+  tab = come_upon(damaged, arrival)
   wait(3s)
   if is_readable {
     expect tab.is_visible("Week 1") and notices(tab) == ["{cut_short} It resumes at week 1."]
@@ -250,21 +250,23 @@ test "however a tab comes upon a damaged save, it says so" with test_tabs {
   }
 
   if arrival == :link and is_readable {
-    expect tab.stored(:local, "diary") == diary_text(7, [[:sunspur]])
+    expect tab.stored(:local, "diary") == damaged
     tab.click("Cancel")
   } else if arrival == :link {
-    expect tab.stored(:local, "diary") == two_jar_text(9, [], [])
+    expect tab.stored(:local, "diary") == save_text(9, [], [])
   }
 
   if tab.is_visible("Pour") { tab.click("Pour") } else { send(tab, opening[0]) }
   expect notices(tab) == []
 }
 
-test "a first visit has no notice, and nor has a save with nothing lost" with test_tabs {
+test "a first visit has no notice, and nor has an old or new save with nothing lost"
+    with test_tabs {
   set_time_limit(120s)
+  format = each(Format.all)
   tab = open_tab("/")
   expect notices(tab) == []
-  annotated = diary_text(7, opening).replace("}", `, "note": "sunny"}`)
+  annotated = poured_left_text(7, opening, format).replace("}", `, "note": "sunny"}`)
   for text in [`{"summer":7}`, `{ "plans": [], "summer": 7 }`, annotated] {
     tab.store(:local, "diary", text)
     expect notices(tab) == []
@@ -273,10 +275,11 @@ test "a first visit has no notice, and nor has a save with nothing lost" with te
   expect tab.is_visible("Week 4")
 }
 
-test "a notice that's dismissed stays away, until the page opens or the save is damaged again"
+test "a dismissed notice stays away, until the page opens or an old or new save is damaged again"
     with test_tabs {
   set_time_limit(120s)
-  damaged = diary_text(7, [opening[0], []])
+  format = each(Format.all)
+  damaged = poured_left_text(7, [opening[0], []], format)
   tab = open_save(damaged)
   place(tab, [:fenstar])
   expect notices(tab).size == 1
@@ -289,14 +292,14 @@ test "a notice that's dismissed stays away, until the page opens or the save is 
 
   tab.reload()
   tab.click("Dismiss")
-  tab.store(:local, "diary", diary_text(8, [opening[0], []]))
+  tab.store(:local, "diary", poured_left_text(8, [opening[0], []], format))
   expect notices(tab) == ["{cut_short} It resumes at week 2."]
 }
 
-test "a notice outlasts a save that fails, and goes from every tab when a summer is begun"
+test "an old or new save's notice outlasts a save that fails, and a new summer ends it in every tab"
     with test_tabs {
   set_time_limit(120s)
-  tab = open_save(if each(false, true) { diary_text(7, [[]]) } else { "honey" })
+  tab = open_save(each(saves_with_no_week([])))
   other = open_tab("/")
   other.set_frame_rate(2)
   notice = notices(tab)
@@ -325,15 +328,15 @@ fn saves_with_bees() -> List<Text> {
   var saves = List<Text>()
   for week, plan in opening[..2] {
     for wrong in [[], plan[..1], plan + [:fenstar]] {
-      saves.push(two_jar_text(7, opening[..week] + [wrong] + opening[week + 1..], [[], [], []]))
+      saves.push(save_text(7, opening[..week] + [wrong] + opening[week + 1..], [[], [], []]))
     }
   }
 
   for sound in [
-    diary_text(7, opening),
-    two_jar_text(7, opening[..1], []),
-    two_jar_text(7, opening, [[], [], []]),
-    two_jar_text(7, opening[..1], [[:duskbell]]),
+    one_jar_text(7, opening),
+    save_text(7, opening[..1], []),
+    save_text(7, opening, [[], [], []]),
+    save_text(7, opening[..1], [[:duskbell]]),
   ] {
     saves.push(sound)
     for word in ["plans", "open_jars", "pourings"].filter(word => sound.contains(word)) {
@@ -347,11 +350,11 @@ fn saves_with_bees() -> List<Text> {
 // The ways in which a summer could be begun over a save by a keeper who hasn't chosen to clear it.
 type Slip = other_link | own_link | enter_after_dismissing | enter_while_frozen
 
-test "a readable save with bees in it stays as it is, whatever its damage, until she chooses Begin"
+test "a readable save with bees in it, old or new, stays whatever its damage, until she chooses Begin"
     with test_tabs {
   set_time_limit(240s)
   slip = each(Slip.other_link, :own_link, :enter_after_dismissing, :enter_while_frozen)
-  unplayed = two_jar_text(7, [], [])
+  unplayed = save_text(7, [], [])
   tab = open_save(unplayed)
   for text in saves_with_bees() {
     tab.store(:local, "diary", unplayed)

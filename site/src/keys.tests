@@ -1,6 +1,7 @@
 import test_tabs { BrowserTab, css, wait }
-import ./player { diary_text, open_save, opening, resume, two_jar_text }
+import ./player { open_save, resume }
 import ./rules/samples { plans_from }
+import ./saves { opening, poured_left_text, save_text }
 
 with test_tabs
 
@@ -57,8 +58,8 @@ test "a key does just what its button does, which is nothing while that's disabl
     ("u", "Take back"),
   ] {
     for tab in tabs {
-      tab.store(:local, "diary", diary_text(8, []))
-      tab.store(:local, "diary", diary_text(7, opening[..weeks]))
+      tab.store(:local, "diary", poured_left_text(8, []))
+      tab.store(:local, "diary", poured_left_text(7, opening[..weeks]))
       for letter in typed.chars { tab.press("{letter}") }
     }
 
@@ -70,7 +71,7 @@ test "a key does just what its button does, which is nothing while that's disabl
 
 test "while nectar waits, a number switches its flower's jar, and only P pours" {
   set_time_limit(120s)
-  waiting = two_jar_text(7, opening, [[], []])
+  waiting = save_text(7, opening, [[], []])
   tab = open_save(waiting)
 
   // Emberpoppy and Fenstar brought nothing.
@@ -86,5 +87,5 @@ test "while nectar waits, a number switches its flower's jar, and only P pours" 
   tab.press("p")
   wait(3s)
   expect tab.texts(css("#coins, #open-jars small")) == ["210 coins", "24 of 30", "9 of 30"]
-  expect tab.stored(:local, "diary") == two_jar_text(7, opening, [[], [], [:sunspur, :blushwort]])
+  expect tab.stored(:local, "diary") == save_text(7, opening, [[], [], [:sunspur, :blushwort]])
 }

@@ -4,35 +4,11 @@ import ./rules/flowers { Flower }
 import ./rules/game { Plan }
 import ./rules/meadow { Summer }
 import ./rules/pouring { Pouring }
+import ./saves { poured_left_text }
 
-// Three weeks of summer 7, from which the tests' answers are worked out by hand. These are the
-// rolls, in the order in which they're poured if they all go left.
-//   Week 1: Moonclover 8 8, Emberpoppy 1, Sunspur 2, Fenstar 1
-//   Week 2: Moonclover 5 8, Blushwort 3 3 3
-//   Week 3: Blushwort 5, Moonclover 4 9 7, Sunspur 4
-pub const opening: List<Plan> = [
-  [:moonclover, :moonclover, :emberpoppy, :sunspur, :fenstar],
-  [:blushwort, :blushwort, :blushwort, :moonclover, :moonclover],
-  [:moonclover, :moonclover, :moonclover, :sunspur, :blushwort],
-]
-
-fn weeks_text(weeks: [List<Flower>]) -> Text {
-  "[{weeks.map(week => "[{week.map(flower => "\"{flower.name}\"").join(",")}]").join(",")}]"
-}
-
-// A save from when there was one jar, which opens with every week poured left.
-pub fn diary_text(summer: Summer, plans: [Plan]) -> Text {
-  "\{\"summer\":{summer},\"plans\":{weeks_text(plans)}}"
-}
-
-// A save as the page writes it now.
-pub fn two_jar_text(summer: Summer, plans: [Plan], pourings: [Pouring]) -> Text {
-  diary_text(summer, plans).replace("}", ",\"open_jars\":2,\"pourings\":{weeks_text(pourings)}}")
-}
-
-// Opens the page with these weeks already played.
+// Opens the page with these weeks already played, and poured left.
 pub fn resume(summer: Summer, plans: [Plan], browser: Str = "tab") -> BrowserTab {
-  open_save(diary_text(summer, plans), browser: browser)
+  open_save(poured_left_text(summer, plans), browser: browser)
 }
 
 pub fn open_save(text: Str, address: Str = "/", browser: Str = "tab") -> BrowserTab {

@@ -1,8 +1,9 @@
 import test_tabs { BrowserTab, TestColor, css, wait }
-import ./player { colors_across, diary_text, resume }
+import ./player { colors_across, resume }
 import ./rules/game { Game, bees_at }
 import ./rules/meadow { Meadow }
 import ./rules/samples { plans_from, poured_left }
+import ./saves { poured_left_text }
 
 // Every flower blooms quite differently in these two summers. They were found by a search for a
 // pair in which a keeper can see just the same rolls for all twenty weeks.
@@ -54,7 +55,7 @@ test "the words, the advice and the flowers can't tell the twins apart until the
     for tab in tabs { tab.click("Follow her advice") }
     expect tabs[0].is_visible("Week {week + 1}") and tabs[0].screen() == tabs[1].screen()
     for i, tab in tabs {
-      tab.store(:local, "diary", diary_text(twins[i], plans[..week + 1]))
+      tab.store(:local, "diary", poured_left_text(twins[i], plans[..week + 1]))
     }
   }
 
@@ -80,7 +81,7 @@ test "in other summers too, the signs, the advice and the purse follow the recor
   tab = resume(1, [])
   for (summer, week) in [(1, 1), (42, 5), (310, 9), (2027, 12), (54_321, 16), (99_999, 19)] {
     played = poured_left(summer, plans[..week])
-    tab.store(:local, "diary", diary_text(summer, plans[..week]))
+    tab.store(:local, "diary", poured_left_text(summer, plans[..week]))
     expect tab.texts(css(".sign small")) == Flower.all.map(flower => sign_by_hand(played, flower))
     expect tab.texts(css("#coins")) == ["{earnings(played.drops).with_commas()} coins"]
 

@@ -1,5 +1,6 @@
 import test_tabs { css }
-import ../player { opening, resume }
+import ../player { resume }
+import ../saves { opening }
 
 test "on a phone, a message of two lines stands clear of the buttons" with test_tabs {
   set_time_limit(120s)

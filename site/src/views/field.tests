@@ -1,6 +1,7 @@
 import test_tabs { BrowserTab, css, wait }
-import ../player { colors_across, opening, place, resume }
+import ../player { colors_across, place, resume }
 import ../rules/samples { plans_from }
+import ../saves { opening }
 
 with test_tabs
 

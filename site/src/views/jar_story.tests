@@ -1,10 +1,11 @@
 import test_tabs { BrowserTab, TestColor, css, wait }
-import ../player { diary_text, opening, resume }
+import ../player { resume }
 import ../rules/by_hand { jars_by_hand }
 import ../rules/calendar { workers_in }
 import ../rules/game { Plan }
 import ../rules/meadow { Meadow, Summer }
 import ../rules/samples { plans_from, scouts_plans }
+import ../saves { opening, poured_left_text }
 
 test "a jar lists the roll behind each of its drops" with test_tabs {
   set_time_limit(120s)
@@ -198,7 +199,7 @@ test "when another tab changes the summer, the jars are painted again and an ope
   expect tab.count(css("dialog")) == 1
 
   plans = plans_from(Flower.all)[..12]
-  tab.store(:local, "diary", diary_text(574, plans))
+  tab.store(:local, "diary", poured_left_text(574, plans))
   wait(1s)
   expect tab.count(css("dialog")) == 0
   jars = jars_by_hand(574, plans)

@@ -1,7 +1,8 @@
 import test_tabs { BoundingBox, BrowserTab, css, wait }
-import ../player { opening, place, play, resume, two_jar_text }
+import ../player { place, play, resume }
 import ../rules/samples { plans_from }
 import ../rules/flowers { Flower }
+import ../saves { opening, save_text }
 
 with test_tabs
 
@@ -100,11 +101,11 @@ fn reach(tab: BrowserTab, moment: Opening) {
 
   // Blushwort brings nothing in week 1 of summer 1, and nor does Sunspur in week 2 of summer 8.
   (save, keys) = match moment {
-    :at_rest => (two_jar_text(7, opening, [[], [], []]), "")
-    :jars_filling => (two_jar_text(7, five_weeks, [[], [], [], [], Flower.all]), "up")
-    :jar_sealing => (two_jar_text(7, opening[..2], [[]]), "p")
-    :dry_dice_rolling => (two_jar_text(1, [], []), "55555s")
-    :dry_dice_after_pouring => (two_jar_text(8, [List.filled(5, :moonclover)], []), "p44444s")
+    :at_rest => (save_text(7, opening, [[], [], []]), "")
+    :jars_filling => (save_text(7, five_weeks, [[], [], [], [], Flower.all]), "up")
+    :jar_sealing => (save_text(7, opening[..2], [[]]), "p")
+    :dry_dice_rolling => (save_text(1, [], []), "55555s")
+    :dry_dice_after_pouring => (save_text(8, [List.filled(5, :moonclover)], []), "p44444s")
   }
 
   tab.store(:local, "diary", save)
@@ -120,7 +121,7 @@ test "however and whenever bees are placed, the meadow holds still, and until th
   tab.resize(width, height)
   for i, moment in Opening.all {
     for j, scroll in [-3000.0, 3000.0] {
-      tab.store(:local, "diary", two_jar_text(2, [], []))
+      tab.store(:local, "diary", save_text(2, [], []))
       reach(tab, moment)
       wait(100ms)
       tab.scroll_by(css("header h1"), 0.0, scroll)

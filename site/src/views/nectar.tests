@@ -1,8 +1,9 @@
 import test_tabs { BoundingBox, BrowserTab, css, open_blank_tab, wait }
-import ../player { open_save, opening, place, play, resume, send, two_jar_text }
+import ../player { open_save, place, play, resume, send }
 import ../rules/flowers { Flower }
 import ../rules/pouring { Pouring }
 import ../rules/samples { plans_from }
+import ../saves { opening, poured_left_text, save_text }
 
 with test_tabs
 
@@ -78,7 +79,7 @@ fn preview(tab: BrowserTab) -> List<Text> { tab.texts(css("#nectar :is(p, .recip
 
 test "the preview follows the choices, while the jars and the purse stay as they are" {
   set_time_limit(120s)
-  tab = open_save(two_jar_text(7, opening, [[], []]))
+  tab = open_save(save_text(7, opening, [[], []]))
   before = standing(tab)
   expect before == ["Week 3", "134 coins", "7 of 30", "Blushwort 6", "Moonclover 1", "0 of 30"]
   expect tab.texts(css(".load")) == ["Moonclover 17 drops", "Sunspur 4 drops", "Blushwort 5 drops"]
@@ -122,7 +123,7 @@ test "the choices, both jars and Pour are in view together, even under a notice"
   tab.resize(width, height)
   var most_choices = 0
   for week in 0..20 {
-    tab.store(:local, "diary", two_jar_text(7, plans, List.filled(week, Pouring())))
+    tab.store(:local, "diary", save_text(7, plans, List.filled(week, Pouring())))
     expect tab.count(css("#save-notice")) == (if week < 19 { 1 } else { 0 })
     expect is_all_in_view(tab, height)
     most_choices = max(most_choices, tab.count(css(".load")))
@@ -150,7 +151,7 @@ test "a keeper who scrolled down to the scout finds the choices in view when the
 
 test "at any width, nothing is cut off, and Pour is never above or below Send the bees" {
   set_time_limit(120s)
-  tab = open_save(two_jar_text(7, [List.filled(5, Flower.moonclover), opening[0]], [[]]))
+  tab = open_save(save_text(7, [List.filled(5, Flower.moonclover), opening[0]], [[]]))
   for width in [320, 360, 390, 640, 641, 800, 1000, 1001, 1280, 1920] {
     tab.resize(width, 800)
     expect not tab.overflows_horizontally(css("html, .panel, #open-jars section, .choices li"))
@@ -167,7 +168,7 @@ test "wherever the second half of a double click lands, it neither pours nor cho
   place(tab, opening[0])
   tab.double_click("Send the bees")
   tab.press("enter")
-  expect tab.stored(:local, "diary") == two_jar_text(7, opening[..1], [])
+  expect tab.stored(:local, "diary") == save_text(7, opening[..1], [])
   expect tab.texts(css("#nectar [aria-pressed=true]")) == ["Left", "Left", "Left", "Left"]
   expect [0, 1, 2, 3].map(count => is_deliberate(PointerEvent { click_count: count }))
     == [true, true, false, false]
@@ -251,7 +252,7 @@ test "in any window, however it was scrolled, all the choices come into view, an
 
   // Week 20 is taken back from the summer's end.
   for (weeks, scroll) in [(four_weeks(), -3000.0), (plans[..9], 3000.0), (plans[..19], 300.0)] {
-    tab.store(:local, "diary", two_jar_text(7, weeks, List.filled(weeks.size, Pouring())))
+    tab.store(:local, "diary", poured_left_text(7, weeks))
     for keys in [List.filled_by(7, bee => "{bee % 6 + 1}") + ["s"], ["u"]] {
       tab.scroll_by(css("#shelf"), 0.0, scroll)
       for key in keys { tab.press(key) }
@@ -272,7 +273,7 @@ test "in a short window a damaged save's notice is seen first, and then the choi
   set_time_limit(120s)
   tab = resume(7, [])
   tab.resize(844, 340)
-  tab.store(:local, "diary", two_jar_text(7, opening, []))
+  tab.store(:local, "diary", save_text(7, opening, []))
   if each(false, true) { tab.reload() }
   expect is_in_sight(tab, css("#save-notice"), 340)
   tab.click("Dismiss")

@@ -1,6 +1,7 @@
 import test_tabs { BrowserTab, css, open_blank_tab, wait }
-import ../player { diary_text, opening, open_save, place, resume, send, two_jar_text }
+import ../player { open_save, place, resume, send }
 import ../rules/samples { plans_from }
+import ../saves { Format, opening, poured_left_text, save_text }
 
 with test_tabs
 
@@ -27,7 +28,7 @@ test "a new summer starts clean, even if the dice are still rolling" {
   tab.click("Begin")
   expect tab.texts(css("#date, #coins, .controls p, #shelf button"))
     == ["Week 1 of 20 · May", "0 coins", "Choose patches for your 5 bees."]
-  expect tab.stored(:local, "diary") == two_jar_text(12, [], [])
+  expect tab.stored(:local, "diary") == save_text(12, [], [])
 }
 
 test "a friend who opens the link gets the same summer, unplayed" {
@@ -38,17 +39,18 @@ test "a friend who opens the link gets the same summer, unplayed" {
 
   friend = open_blank_tab(browser: "friend")
   friend.visit("/?summer=7")
-  expect friend.stored(:local, "diary") == two_jar_text(7, [], [])
+  expect friend.stored(:local, "diary") == save_text(7, [], [])
   expect friend.address() == "/"
 }
 
-test "a link doesn't wipe out a game that's under way" {
+test "a link doesn't wipe out a game that's under way, in an old or new save" {
   set_time_limit(120s)
-  tab = resume(7, opening)
+  saved = poured_left_text(7, opening, each(Format.all))
+  tab = open_save(saved)
   for (link, dialogs) in [("/?summer=7", 0), ("/?summer=soon", 0), ("/?summer=9", 1)] {
     tab.visit(link)
     expect tab.count(css("dialog")) == dialogs
-    expect tab.stored(:local, "diary") == diary_text(7, opening)
+    expect tab.stored(:local, "diary") == saved
   }
 
   expect tab.value(css("dialog input")) == "9"
@@ -56,7 +58,7 @@ test "a link doesn't wipe out a game that's under way" {
 
 test "a link doesn't wipe out the first week's nectar either" {
   set_time_limit(120s)
-  waiting = two_jar_text(7, opening[..1], [])
+  waiting = save_text(7, opening[..1], [])
   tab = open_save(waiting, address: "/?summer=9")
   expect tab.count(css("dialog")) == 1 and tab.stored(:local, "diary") == waiting
 }
@@ -64,7 +66,7 @@ test "a link doesn't wipe out the first week's nectar either" {
 test "no run of Enters or spaces clears a summer, on New summer or after a link" {
   set_time_limit(120s)
   (key, address) = (each("enter", "space"), each("/", "/?summer=9"))
-  saved = two_jar_text(7, opening, [[], [], []])
+  saved = save_text(7, opening, [[], [], []])
   tab = open_save(saved, address: address)
   if address == "/" { tab.focus("New summer") }
   for pause in List.filled(6, 100ms) + List.filled(6, 2s) {
@@ -86,7 +88,8 @@ type Occasion =
   | played_while_frozen
 
 fn ask_on(occasion: Occasion) -> BrowserTab {
-  (waiting, finished) = (two_jar_text(7, opening, [[], []]), diary_text(7, plans_from([:sunspur])))
+  (waiting, finished) =
+    (save_text(7, opening, [[], []]), poured_left_text(7, plans_from([:sunspur])))
   tab = match occasion {
     :nectar_waiting => open_save(waiting)
     :summers_end => open_save(finished)
@@ -134,7 +137,7 @@ test "the keyboard alone begins a summer, by Begin or by typing its number" {
   }
 
   expect tab.texts(css("#date b, #coins, dialog")) == ["Week 1", "0 coins"]
-  expect tab.stored(:local, "diary") == two_jar_text(if is_typed { 12 } else { suggested }, [], [])
+  expect tab.stored(:local, "diary") == save_text(if is_typed { 12 } else { suggested }, [], [])
 }
 
 test "with no game to clear, the dialog opens at its number" {
@@ -147,12 +150,12 @@ test "with no game to clear, the dialog opens at its number" {
 const resumes = "Part of your saved game couldn’t be used. It resumes at week 1."
 
 fn cut_save() -> Text {
-  two_jar_text(7, [opening[0][..1], opening[1], opening[2]], [[], [], []])
+  save_text(7, [opening[0][..1], opening[1], opening[2]], [[], [], []])
 }
 
 test "a link asks before it clears a save whose first week can't be played" {
   set_time_limit(120s)
-  misnamed = two_jar_text(7, opening, [[], [], []]).replace("plans", "plan")
+  misnamed = save_text(7, opening, [[], [], []]).replace("plans", "plan")
   damaged = each(cut_save(), misnamed)
   tab = open_save(damaged, address: "/?summer=9")
   expect tab.texts(css("dialog p")) == ["This clears the shelf from summer no. 7."]
@@ -164,7 +167,7 @@ test "a link asks before it clears a save whose first week can't be played" {
   tab.visit("/?summer=9")
   tab.click("Begin")
   expect tab.texts(css("#date b, #save-notice p, dialog")) == ["Week 1"]
-  expect tab.stored(:local, "diary") == two_jar_text(9, [], [])
+  expect tab.stored(:local, "diary") == save_text(9, [], [])
 }
 
 test "a link to a damaged save's own summer asks nothing and saves nothing" {
@@ -174,9 +177,9 @@ test "a link to a damaged save's own summer asks nothing and saves nothing" {
   expect tab.stored(:local, "diary") == cut_save()
 }
 
-test "a sound save with no bees sent gives way to a link at once" {
+test "a sound save with no bees sent, old or new, gives way to a link at once" {
   set_time_limit(120s)
-  tab = open_save(each(diary_text(7, []), two_jar_text(7, [], [])), address: "/?summer=9")
+  tab = open_save(poured_left_text(7, [], each(Format.all)), address: "/?summer=9")
   expect tab.count(css("#save-notice, dialog")) == 0
-  expect tab.stored(:local, "diary") == two_jar_text(9, [], [])
+  expect tab.stored(:local, "diary") == save_text(9, [], [])
 }

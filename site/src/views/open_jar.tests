@@ -1,7 +1,8 @@
 import test_tabs { BrowserTab, TestColor, css, wait }
-import ../player { opening, play, resume }
+import ../player { play, resume }
 import ../rules/flowers { Flower }
 import ../rules/samples { jar_of }
+import ../saves { opening }
 
 test "a better grade is held out only while there's room for it" {
   expect prospect(jar_of([])) == "16 drops from one flower pay extra."

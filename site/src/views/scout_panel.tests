@@ -1,7 +1,8 @@
 import test_tabs { BrowserTab, css, wait }
-import ../player { open_save, opening, place, play, resume, two_jar_text }
+import ../player { open_save, place, play, resume }
 import ../rules/samples { drops_of, poured_left }
 import ../rules/scout { read_patches }
+import ../saves { opening, save_text }
 
 with test_tabs
 
@@ -34,10 +35,10 @@ test "the scout names every patch that she'd send a bee to" {
 
 test "the scout says how she'd pour, and following her selects that in place of any other choice" {
   set_time_limit(120s)
-  tab = open_save(two_jar_text(7, opening[..1], []))
+  tab = open_save(save_text(7, opening[..1], []))
   expect tab.texts(css(".speech")) == ["I’d pour it all left."]
 
-  tab.store(:local, "diary", two_jar_text(7, opening, [[], []]))
+  tab.store(:local, "diary", save_text(7, opening, [[], []]))
   expect tab.texts(css(".speech")) == ["I’d pour Sunspur and Blushwort right, and the rest left."]
   tab.click("Moonclover right")
   tab.click("Follow her advice")

@@ -1,6 +1,7 @@
 import test_tabs { TestColor, css, wait }
-import ../player { diary_text, opening, play, resume }
+import ../player { play, resume }
 import ../rules/samples { plans_from }
+import ../saves { opening, poured_left_text }
 
 with test_tabs
 
@@ -28,7 +29,7 @@ test "a jar that was cleared away in another tab doesn't open by itself later" {
   tab = resume(7, opening)
   tab.click("Jar 1: Prize Moonclover, 120 coins")
   expect tab.count(css("dialog")) == 1
-  tab.store(:local, "diary", diary_text(7, []))
+  tab.store(:local, "diary", poured_left_text(7, []))
   for plan in opening[..2] { play(tab, plan) }
   wait(3s)
   expect tab.count(css("#shelf button")) == 1 and tab.count(css("dialog")) == 0
@@ -37,14 +38,14 @@ test "a jar that was cleared away in another tab doesn't open by itself later" {
 test "whatever other tabs save, a jar stays open while it's on the shelf, and never reopens" {
   set_time_limit(120s)
   plans = plans_from([:blushwort])
-  finished = diary_text(7, plans)
+  finished = poured_left_text(7, plans)
   tab = resume(7, plans)
 
   // The first four jars are full by week 19, and the fifth is only sealed by the summer's end.
   for (summer, weeks, jars_kept) in [(7, 0, 0), (7, 19, 4), (8, 20, 0)] {
     for jar in [1, 5] {
       tab.click(css("#shelf button:nth-of-type({jar})"))
-      for save in [diary_text(summer, plans[..weeks]), finished] {
+      for save in [poured_left_text(summer, plans[..weeks]), finished] {
         tab.store(:local, "diary", save)
         expect tab.count(css("dialog")) == (if jar <= jars_kept { 1 } else { 0 })
       }

@@ -1,9 +1,10 @@
 // Taking back a pouring, as the keeper meets it on the page.
 import test_tabs { BoundingBox, BrowserTab, css, open_blank_tab, open_tab, wait }
-import ../player { open_save, opening, place, play, resume, send, two_jar_text }
+import ../player { open_save, place, play, resume, send }
 import ../rules/flowers { Flower }
 import ../rules/pouring { Pouring }
 import ../rules/samples { plans_from, scouts_game, scouts_plans }
+import ../saves { opening, save_text }
 
 with test_tabs
 
@@ -74,7 +75,7 @@ test "U stops the nectar that's running in, and it can be poured another way" {
 
 test "the jars that a pouring sealed come off the shelf" {
   set_time_limit(120s)
-  tab = open_save(two_jar_text(7, opening, [[:emberpoppy, :sunspur, :fenstar], [:blushwort]]))
+  tab = open_save(save_text(7, opening, [[:emberpoppy, :sunspur, :fenstar], [:blushwort]]))
   for button in ["Moonclover right", "Sunspur right", "Pour"] { tab.click(button) }
   wait(3s)
   expect standing(tab)[1] == "216 coins"
@@ -88,7 +89,7 @@ test "the jars that a pouring sealed come off the shelf" {
   for button in ["Moonclover left", "Blushwort right", "Pour"] { tab.click(button) }
   wait(3s)
   expect standing(tab)[1] == "186 coins" and tab.count(css("#shelf button")) == 1
-  expect tab.stored(:local, "diary") == two_jar_text(7, opening, [
+  expect tab.stored(:local, "diary") == save_text(7, opening, [
     [:emberpoppy, :sunspur, :fenstar],
     [:blushwort],
     [:sunspur, :blushwort],
@@ -97,7 +98,7 @@ test "the jars that a pouring sealed come off the shelf" {
 
 test "bees that are placed but not sent return to the hive" {
   set_time_limit(120s)
-  tab = open_save(two_jar_text(7, opening[..2], [[], []]))
+  tab = open_save(save_text(7, opening[..2], [[], []]))
   place(tab, [:duskbell, :duskbell])
   expect tab.texts(css(".party")) == ["2"]
   tab.click("Take back")
@@ -112,7 +113,7 @@ test "bees that are placed but not sent return to the hive" {
 
 test "taking back is saved at once, for a reload and for another tab" {
   set_time_limit(120s)
-  first = open_save(two_jar_text(7, opening, [[], []]))
+  first = open_save(save_text(7, opening, [[], []]))
   first.click("Pour")
   first.reload()
   second = open_tab("/")
@@ -130,35 +131,9 @@ test "taking back is saved at once, for a reload and for another tab" {
   }
 }
 
-// All that's on the screen, and then all that's in each jar's dialog.
-fn everything(tab: BrowserTab) -> List<Text> {
-  var seen: List<Text> = [tab.screen()]
-  for i in 0..tab.count(css("#shelf button")) {
-    tab.click(css("#shelf button:nth-of-type({i + 1})"))
-    seen.extend(tab.texts(css("dialog")))
-    tab.press("escape")
-  }
-
-  seen
-}
-
-test "in a save from when there was one jar, pouring the same way again gives the same jars" {
-  set_time_limit(120s)
-  tab = resume(7, opening)
-  before = everything(tab)
-  expect standing(tab)[..2] == ["Week 4", "216 coins"] and before.size == 3
-  tab.click("Take back")
-  expect standing(tab) == ["Week 3", "134 coins", "7 of 30", "0 of 30"]
-  expect tab.texts(css("#nectar [aria-pressed=true]")) == ["Left", "Left", "Left"]
-
-  tab.click("Pour")
-  wait(3s)
-  expect everything(tab) == before
-}
-
 test "a keeper who follows the scout ends the same, though she takes back week 10" {
   set_time_limit(120s)
-  tab = open_save(two_jar_text(7, scouts_plans(7)[..10], scouts_game(7).pourings[..10]))
+  tab = open_save(save_text(7, scouts_plans(7)[..10], scouts_game(7).pourings[..10]))
   tab.set_reduced_motion(true)
   expect standing(tab)[..2] == ["Week 11", "922 coins"] and tab.count(css("#shelf button")) == 7
   tab.click("Take back")
@@ -195,14 +170,14 @@ test "once more bees are sent, even with no drops to show, there's nothing to ta
 test "week 20's pouring can be taken back from the summer's end, but its bees can't be sent again" {
   set_time_limit(120s)
   (plans, pourings) = (scouts_plans(7), scouts_game(7).pourings)
-  tab = open_save(two_jar_text(7, plans, pourings))
+  tab = open_save(save_text(7, plans, pourings))
   before = tab.screen()
   tab.click("Take back")
   for key in ["u", "a", "s"] { tab.press(key) }
   expect tab.texts(css("#date b, #coins, .load, #blooms, #takings"))
     == ["Week 20", "1,662 coins", "Emberpoppy 16 drops"]
   expect tab.count(css("#shelf button")) == 13
-  expect tab.stored(:local, "diary") == two_jar_text(7, plans, pourings[..19])
+  expect tab.stored(:local, "diary") == save_text(7, plans, pourings[..19])
 
   tab.click("Pour")
   wait(3s)
@@ -215,18 +190,18 @@ test "only the latest pouring can be taken back, however often" {
   for _ in 0..3 {
     for key in ["u", "1", "u"] { tab.press(key) }
     expect standing(tab)[..2] == ["Week 3", "134 coins"]
-    expect tab.stored(:local, "diary") == two_jar_text(7, opening, [[], []])
+    expect tab.stored(:local, "diary") == save_text(7, opening, [[], []])
 
     // The second U left the switch alone, so this switches it back.
     for key in ["1", "p"] { tab.press(key) }
-    expect tab.stored(:local, "diary") == two_jar_text(7, opening, [[], [], []])
+    expect tab.stored(:local, "diary") == save_text(7, opening, [[], [], []])
   }
 }
 
 test "a tab that has fallen behind takes nothing back, and catches up" {
   set_time_limit(120s)
-  tab = open_save(two_jar_text(7, opening[..1], [[:moonclover]]))
-  newer = two_jar_text(7, opening[..2], [[:moonclover]])
+  tab = open_save(save_text(7, opening[..1], [[:moonclover]]))
+  newer = save_text(7, opening[..2], [[:moonclover]])
   tab.store(:local, "diary", newer, is_heard: false)
   tab.press("u")
   expect tab.stored(:local, "diary") == newer
@@ -263,7 +238,7 @@ test "the button is in view once the nectar has run in, even if the keeper had s
   plans = plans_from(Flower.all)
   for week in [0, 12, 19] {
     for (is_still, scroll) in [(false, 0.0), (false, 2000.0), (true, 0.0), (true, 2000.0)] {
-      tab.store(:local, "diary", two_jar_text(7, plans[..week + 1], List.filled(week, Pouring())))
+      tab.store(:local, "diary", save_text(7, plans[..week + 1], List.filled(week, Pouring())))
       tab.set_reduced_motion(is_still)
       tab.scroll_by(css("#nectar"), 0.0, scroll)
       tab.click("Pour")
@@ -308,7 +283,7 @@ fn press_twice(tab: BrowserTab, button: Str, spot: BoundingBox, is_touch: Bool) 
 test "where Pour and Take back take each other's place, a double click or tap presses just one" {
   set_time_limit(240s)
   (is_touch, is_still) = (each(false, true), each(false, true))
-  tab = open_save(two_jar_text(7, opening, [[], []]))
+  tab = open_save(save_text(7, opening, [[], []]))
   tab.resize(390, 540)
   tab.set_reduced_motion(is_still)
   spot = BoundingBox { x: 184.0, y: 518.0, width: 1.0, height: 1.0 }
@@ -326,7 +301,7 @@ test "whatever the second half of a double click lands on, the choices stay as t
   tab = resume(7, opening)
   var has_met_the_scout = false
   for height in 500..=700 by 25 {
-    tab.store(:local, "diary", two_jar_text(7, opening, [[], [], [:moonclover]]))
+    tab.store(:local, "diary", save_text(7, opening, [[], [], [:moonclover]]))
     tab.resize(390, height)
     box = tab.bounding_box("Take back")
     click = BoundingBox { x: box.x + box.width - 9.0, y: box.y + 16.0, width: 1.0, height: 1.0 }

@@ -1,7 +1,8 @@
 import test_tabs { BrowserTab, css, wait }
-import ../player { open_save, play, resume, two_jar_text }
+import ../player { open_save, play, resume }
 import ../rules/samples { plans_from, scouts_game, scouts_plans }
 import ../rules/flowers { Flower }
+import ../saves { save_text }
 
 test "the verdict says who came out ahead" {
   expect verdict(99, 100, 200) == "The scout beat you by 1 coin."
@@ -50,7 +51,7 @@ fn shelf(tab: BrowserTab) -> List<Text> {
 test "the summer ends only with week 20's pouring, which shelves both open jars" with test_tabs {
   set_time_limit(120s)
   pourings = scouts_game(7).pourings
-  tab = open_save(two_jar_text(7, scouts_plans(7)[..19], pourings[..19]))
+  tab = open_save(save_text(7, scouts_plans(7)[..19], pourings[..19]))
   tab.click("Follow her advice")
   tab.click("Send the bees")
   for _ in 0..2 {
@@ -86,14 +87,14 @@ test "pouring everything right gives the same shelf as pouring it left" with tes
     Flower.all.filter(flower => rolls.any(roll => roll.week == week and roll.flower == flower))
   })
 
-  tab = open_save(two_jar_text(7, plans, all_right))
+  tab = open_save(save_text(7, plans, all_right))
   expect tab.texts(css("#takings dd")) == ["1,580", "1,725", "2,042"]
   expect shelf(tab) == shelf(resume(7, plans, browser: "left"))
 }
 
 test "an open jar that ends empty isn't shelved" with test_tabs {
   set_time_limit(120s)
-  tab = open_save(two_jar_text(4242, scouts_plans(4242), scouts_game(4242).pourings))
+  tab = open_save(save_text(4242, scouts_plans(4242), scouts_game(4242).pourings))
   expect tab.texts(css("#takings :is(h2, dd), #blooms p")) == [
     "14 jars from summer no. 4242",
     "1,464",
