@@ -1,7 +1,8 @@
 import test_tabs { css, open_tab, wait }
-import ./player { place, play, resume, send }
+import ./player { open_page, place, play, resume, send }
 import ./rules/samples { plans_from }
 import ./saves { opening, save_text }
+import ./sight { is_in_window }
 
 with test_tabs
 
@@ -79,8 +80,7 @@ test "a reload keeps the game, and doesn't roll again" {
 test "a week that's played in another tab replaces the plan that was being made" {
   set_time_limit(120s)
   first = resume(7, [])
-  second = open_tab("/")
-  second.set_frame_rate(2)
+  second = open_page()
   place(first, opening[1])
   play(second, opening[0])
   wait(3s)
@@ -175,8 +175,8 @@ test "every dialog opens with its title in view, and nothing cut off at the side
   for opener in ["How to play", "New summer", css("#shelf button:first-of-type")] {
     tab.click(opener)
     wait(1s)
-    (frame, title) = (tab.bounding_box(css("dialog")), tab.bounding_box(css("dialog h2")))
-    expect 0.0 <= frame.y <= title.y and title.y + title.height <= F64(height)
+    expect 0.0 <= tab.bounding_box(css("dialog")).y <= tab.bounding_box(css("dialog h2")).y
+    expect is_in_window(tab, css("dialog h2"), width, height)
     expect not tab.overflows_horizontally(css("dialog, dialog div"))
     tab.press("escape")
   }

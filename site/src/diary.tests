@@ -1,7 +1,8 @@
-import test_tabs { BrowserTab, css, open_tab, wait }
-import ./player { open_save, place, play, resume, send }
+import test_tabs { BrowserTab, css, wait }
+import ./player { open_page, open_save, place, play, resume, send }
 import ./rules/samples { plans_from }
 import ./saves { Format, one_jar_text, opening, poured_left_text, save_text }
+import ./sight { is_in_window }
 
 const unreadable = "Your saved game couldn’t be read, so this is a new summer."
 const cut_short = "Part of your saved game couldn’t be used."
@@ -11,8 +12,7 @@ fn notices(tab: BrowserTab) -> List<Text> { tab.texts(css("#save-notice p")) }
 test "a newcomer's first week is saved with its summer, so a reload meets the same dice"
     with test_tabs {
   set_time_limit(120s)
-  tab = open_tab("/")
-  tab.set_frame_rate(2)
+  tab = open_page()
   play(tab, opening[0])
   wait(4s)
   shown = tab.screen()
@@ -185,8 +185,7 @@ test "a pouring with no nectar to pour is announced" with test_tabs {
 test "the same nectar waits in every tab, and is poured just once" with test_tabs {
   set_time_limit(120s)
   first = resume(7, [])
-  second = open_tab("/")
-  second.set_frame_rate(2)
+  second = open_page()
   send(first, opening[0])
   wait(1s)
   expect second.texts(css(".load")).size == 4 and second.screen() == first.screen()
@@ -225,8 +224,7 @@ fn come_upon(text: Str, arrival: Arrival) -> BrowserTab {
   if arrival == :visit { return open_save(text) }
   if arrival == :link { return open_save(text, address: "/?summer=9") }
 
-  tab = if arrival == :frozen_newcomer { open_tab("/") } else { resume(8, []) }
-  tab.set_frame_rate(2)
+  tab = if arrival == :frozen_newcomer { open_page() } else { resume(8, []) }
   expect notices(tab) == []
   tab.store(:local, "diary", text, is_heard: arrival == :other_tab)
   if arrival != :other_tab { send(tab, opening[0]) }
@@ -264,7 +262,7 @@ test "a first visit has no notice, and nor has an old or new save with nothing l
     with test_tabs {
   set_time_limit(120s)
   format = each(Format.all)
-  tab = open_tab("/")
+  tab = open_page()
   expect notices(tab) == []
   annotated = poured_left_text(7, opening, format).replace("}", `, "note": "sunny"}`)
   for text in [`{"summer":7}`, `{ "plans": [], "summer": 7 }`, annotated] {
@@ -300,8 +298,7 @@ test "an old or new save's notice outlasts a save that fails, and a new summer e
     with test_tabs {
   set_time_limit(120s)
   tab = open_save(each(saves_with_no_week([])))
-  other = open_tab("/")
-  other.set_frame_rate(2)
+  other = open_page()
   notice = notices(tab)
   tab.set_storage_full(true)
   play(tab, opening[0])
@@ -319,7 +316,8 @@ test "on a small phone, the notice is in view and covers nothing" with test_tabs
   tab = open_save("honey")
   tab.resize(320, 568)
   notice = tab.bounding_box(css("#save-notice"))
-  expect notice.y >= 0.0 and not tab.overflows_horizontally(css("html, #save-notice"))
+  expect is_in_window(tab, css("#save-notice"), 320, 568)
+  expect not tab.overflows_horizontally(css("html, #save-notice"))
   expect not tab.bounding_boxes(css("header, .meadow, .controls")).any(box => box.overlaps(notice))
 }
 

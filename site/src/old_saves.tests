@@ -1,7 +1,7 @@
 // Saves from when there was one jar. The page's other tests play from today's saves, so these show
 // that an old one is the same game. Tests of damage, links and tabs say where they try an old one.
 import test_tabs { BrowserTab, css, wait }
-import ./player { open_save, resume, send }
+import ./player { open_save, resume, send, standing }
 import ./rules/flowers { Flower }
 import ./rules/game { Plan }
 import ./rules/samples { plans_from, scouts_plans }
@@ -37,10 +37,9 @@ test "an old save's pouring can be taken back, and pouring the same way again gi
   set_time_limit(120s)
   tab = open_save(one_jar_text(7, opening))
   before = everything(tab)
-  expect tab.texts(css("#date b, #coins")) == ["Week 4", "216 coins"] and before.size == 3
+  expect standing(tab)[..2] == ["Week 4", "216 coins"] and before.size == 3
   tab.click("Take back")
-  expect tab.texts(css("#date b, #coins, #open-jars small, #save-notice"))
-    == ["Week 3", "134 coins", "7 of 30", "0 of 30"]
+  expect standing(tab) == ["Week 3", "134 coins", "7 of 30", "0 of 30"]
   expect tab.texts(css("#nectar [aria-pressed=true]")) == ["Left", "Left", "Left"]
 
   tab.click("Pour")
@@ -102,6 +101,6 @@ test "an old save can be played on when nothing can be saved, and stays as it is
   tab.set_storage_full(true)
   for key in ["u", "f", "p"] { tab.press(key) }
   wait(3s)
-  expect tab.texts(css("#date b, #coins")) == ["Week 4", "210 coins"]
+  expect standing(tab)[..2] == ["Week 4", "210 coins"]
   expect tab.stored(:local, "diary") == one_jar_text(7, opening)
 }

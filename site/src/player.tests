@@ -1,10 +1,29 @@
 // Steps that the page's tests share.
-import test_tabs { BrowserTab, TestColor, css, open_blank_tab, wait }
+import test_tabs { BrowserTab, TestColor, css, open_blank_tab, open_tab, wait }
 import ./rules/flowers { Flower }
 import ./rules/game { Plan }
 import ./rules/meadow { Summer }
 import ./rules/pouring { Pouring }
 import ./saves { poured_left_text }
+
+// The meadow is painted in every frame, so a test that waits is far quicker with few of them.
+const frames_a_second = 2
+
+// Opens the page with whatever is saved, which is how a test gets a second tab.
+pub fn open_page() -> BrowserTab {
+  tab = open_tab("/")
+  tab.set_frame_rate(frames_a_second)
+  tab
+}
+
+pub fn open_window(width: Int, height: Int, has_touch_screen: Bool) -> BrowserTab {
+  tab = open_blank_tab()
+  if has_touch_screen { tab.add_touch_screen() }
+  tab.set_frame_rate(frames_a_second)
+  tab.visit("/")
+  tab.resize(width, height)
+  tab
+}
 
 // Opens the page with these weeks already played, and poured left.
 pub fn resume(summer: Summer, plans: [Plan], browser: Str = "tab") -> BrowserTab {
@@ -13,7 +32,7 @@ pub fn resume(summer: Summer, plans: [Plan], browser: Str = "tab") -> BrowserTab
 
 pub fn open_save(text: Str, address: Str = "/", browser: Str = "tab") -> BrowserTab {
   tab = open_blank_tab(browser: browser)
-  tab.set_frame_rate(2)
+  tab.set_frame_rate(frames_a_second)
   tab.store(:local, "diary", text)
   tab.visit(address)
   tab
@@ -34,6 +53,18 @@ pub fn play(tab: BrowserTab, plan: Plan, right: Pouring = []) {
   wait(1s)
   for flower in right { tab.click("{flower.title} right") }
   tab.click("Pour")
+}
+
+// Taps a spot of the window, whatever has come to be there.
+pub fn tap_at(tab: BrowserTab, x: F64, y: F64) {
+  page = tab.bounding_box(css("main"))
+  tab.finger_down(css("main"), x - page.x, y - page.y)
+  tab.finger_up()
+}
+
+// The week, the coins and how full each open jar is. A notice would come before the jars.
+pub fn standing(tab: BrowserTab) -> List<Text> {
+  tab.texts(css("#date b, #coins, #open-jars small, #save-notice"))
 }
 
 // The meadow's colors along a line across one patch, a fraction of the way down it.

@@ -1,17 +1,11 @@
 import test_tabs { BoundingBox, BrowserTab, css, wait }
-import ../player { place, play, resume }
+import ../player { place, play, resume, tap_at }
 import ../rules/samples { plans_from }
 import ../rules/flowers { Flower }
 import ../saves { opening, save_text }
+import ../sight { is_in_window, is_within }
 
 with test_tabs
-
-fn is_within(inner: BoundingBox, outer: BoundingBox) -> Bool {
-  outer.x <= inner.x
-    and inner.x + inner.width <= outer.x + outer.width
-    and outer.y <= inner.y
-    and inner.y + inner.height <= outer.y + outer.height
-}
 
 test "on a small phone, all six names can be read, and a count can be tapped" {
   set_time_limit(120s)
@@ -23,11 +17,8 @@ test "on a small phone, all six names can be read, and a count can be tapped" {
   tab.scroll_by(css(".controls"), 0.0, tab.bounding_box(css("#moonclover")).y)
   covers = tab.bounding_boxes(css(".party, .controls"))
   names = tab.bounding_boxes(css(".sign .flower-name"))
-  expect names.size == 6
-  for name in names {
-    expect is_within(name, BoundingBox { x: 0.0, y: 0.0, width: 320.0, height: 568.0 })
-    expect not covers.any(cover => cover.overlaps(name))
-  }
+  expect names.size == 6 and is_in_window(tab, css(".sign .flower-name"), 320, 568)
+  expect not names.any(name => covers.any(cover => cover.overlaps(name)))
 
   tab.tap("Take a bee off Emberpoppy")
   expect tab.texts(css("#emberpoppy .party")) == ["1"]
@@ -80,10 +71,7 @@ test "five taps on one spot, begun while the nectar runs in, place five bees" {
   wait(200ms)
   patch = tab.bounding_box(css("#moonclover"))
   for _ in 0..5 {
-    page = tab.bounding_box(css("main"))
-    (x, y) = (patch.x + patch.width / 2.0, patch.y + patch.height / 2.0)
-    tab.finger_down(css("main"), x - page.x, y - page.y)
-    tab.finger_up()
+    tap_at(tab, patch.x + patch.width / 2.0, patch.y + patch.height / 2.0)
     expect tab.bounding_box(css("#moonclover")) == patch
     wait(500ms)
   }
@@ -142,12 +130,13 @@ test "however and whenever bees are placed, the meadow holds still, and until th
 
 test "a notice that comes while bees are placed doesn't move the meadow" {
   set_time_limit(120s)
+  (width, height) = (each(390, 1280), each(800, 1400))
   tab = resume(7, opening)
-  tab.resize(each(390, 1280), each(800, 1400))
+  tab.resize(width, height)
   tab.press("1")
   before = layout(tab)
   tab.store(:local, "diary", "honey")
-  expect tab.bounding_box(css("#save-notice p")).y >= 0.0 and layout(tab) == before
+  expect is_in_window(tab, css("#save-notice p"), width, height) and layout(tab) == before
 }
 
 test "left alone after pouring, the keeper sees the nectar run in, and then the meadow" {
@@ -160,8 +149,7 @@ test "left alone after pouring, the keeper sees the nectar run in, and then the 
   play(tab, opening[1])
   play(tab, opening[2])
   wait(200ms)
-  window = BoundingBox { x: 0.0, y: 0.0, width: F64(width), height: F64(height) }
-  expect is_within(tab.bounding_box(css("#open-jars")), window) and not tab.is_visible("216 coins")
+  expect is_in_window(tab, css("#open-jars"), width, height) and not tab.is_visible("216 coins")
   wait(3s)
   expect tab.is_visible("216 coins") and 0.0 <= tab.bounding_box(css(".meadow")).y < 100.0
 }

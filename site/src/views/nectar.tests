@@ -1,14 +1,16 @@
-import test_tabs { BoundingBox, BrowserTab, css, open_blank_tab, wait }
-import ../player { open_save, place, play, resume, send }
+import test_tabs { BrowserTab, css, wait }
+import ../player { open_save, open_window, place, play, resume, send, standing }
 import ../rules/flowers { Flower }
 import ../rules/pouring { Pouring }
 import ../rules/samples { plans_from }
 import ../saves { opening, poured_left_text, save_text }
+import ../sight { is_in_sight, is_in_window }
 
 with test_tabs
 
-fn standing(tab: BrowserTab) -> List<Text> {
-  tab.texts(css("#date b, #coins, #open-jars :is(small, li)"))
+// What the left jar holds, and what the right does.
+fn shares(tab: BrowserTab) -> (List<Text>, List<Text>) {
+  (tab.texts(css("#jar-left li")), tab.texts(css("#jar-right li")))
 }
 
 test "nectar waits, earning nothing, until it's poured" {
@@ -20,7 +22,7 @@ test "nectar waits, earning nothing, until it's poured" {
     tab.press("s")
     place(tab, [:sunspur])
     wait(3s)
-    expect standing(tab) == ["Week 1", "0 coins", "0 of 30", "0 of 30"]
+    expect standing(tab) == ["Week 1", "0 coins", "0 of 30", "0 of 30"] and shares(tab) == ([], [])
     expect tab.texts(css(".load"))
       == ["Moonclover 15 drops", "Emberpoppy 1 drop", "Sunspur 2 drops", "Fenstar 1 drop"]
     expect tab.texts(css("#nectar [aria-pressed=true]")) == ["Left", "Left", "Left", "Left"]
@@ -39,16 +41,16 @@ test "Moonclover that's kept apart makes a pure jar" {
   play(tab, opening[0], right: [:emberpoppy, :sunspur, :fenstar])
   play(tab, opening[1], right: [:blushwort])
   wait(3s)
-  expect standing(tab)[..4] == ["Week 3", "128 coins", "27 of 30", "Moonclover 27"]
+  expect standing(tab)[..3] == ["Week 3", "128 coins", "27 of 30"]
+  expect shares(tab).0 == ["Moonclover 27"]
   expect tab.count(css("#shelf button")) == 0
 
   play(tab, opening[2], right: [:sunspur, :blushwort])
   for _ in 0..2 {
     wait(3s)
-    expect standing(tab) == [
-      "Week 4", "186 coins", "14 of 30", "Moonclover 14",
-      "19 of 30", "Blushwort 11", "Sunspur 6", "Emberpoppy 1", "Fenstar 1",
-    ]
+    expect standing(tab) == ["Week 4", "186 coins", "14 of 30", "19 of 30"]
+    expect shares(tab)
+      == (["Moonclover 14"], ["Blushwort 11", "Sunspur 6", "Emberpoppy 1", "Fenstar 1"])
     expect tab.texts(css("#open-jars p"))
       == ["2 more Moonclover for 3 coins a drop.", "5 more Blushwort for 3 coins a drop."]
     expect tab.count(css("#shelf button")) == 1
@@ -80,8 +82,9 @@ fn preview(tab: BrowserTab) -> List<Text> { tab.texts(css("#nectar :is(p, .recip
 test "the preview follows the choices, while the jars and the purse stay as they are" {
   set_time_limit(120s)
   tab = open_save(save_text(7, opening, [[], []]))
-  before = standing(tab)
-  expect before == ["Week 3", "134 coins", "7 of 30", "Blushwort 6", "Moonclover 1", "0 of 30"]
+  before = (standing(tab), shares(tab))
+  expect before.0 == ["Week 3", "134 coins", "7 of 30", "0 of 30"]
+  expect before.1 == (["Blushwort 6", "Moonclover 1"], [])
   expect tab.texts(css(".load")) == ["Moonclover 17 drops", "Sunspur 4 drops", "Blushwort 5 drops"]
   tab.resize(390, 844)
   expect tab.texts(css(".choices small")) == ["Rolled 4, 9, 7", "Rolled 4", "Rolled 5"]
@@ -98,7 +101,7 @@ test "the preview follows the choices, while the jars and the purse stay as they
   }
 
   expect tab.texts(css("#nectar [aria-pressed=true]")) == ["Left", "Right", "Right"]
-  expect standing(tab) == before
+  expect (standing(tab), shares(tab)) == before
   expect preview(tab) == [
     "Left would hold 24", "Moonclover 18", "Blushwort 6",
     "Right would hold 9", "Blushwort 5", "Sunspur 4",
@@ -106,26 +109,17 @@ test "the preview follows the choices, while the jars and the purse stay as they
   ]
 }
 
-fn is_all_in_view(tab: BrowserTab, height: Int) -> Bool {
-  boxes = tab.bounding_boxes(css("#open-jars, #nectar"))
-  boxes.size == 2 and boxes.all(box => box.y >= 0.0 and box.y + box.height <= F64(height))
-}
-
 // A bee goes to every patch, so there are up to six choices, and as many flowers in a jar.
 test "the choices, both jars and Pour are in view together, even under a notice" {
   set_time_limit(240s)
   (width, height) = each((390, 844), (1280, 800))
   plans = plans_from(Flower.all)
-  tab = open_blank_tab()
-  if width == 390 { tab.add_touch_screen() }
-  tab.set_frame_rate(2)
-  tab.visit("/")
-  tab.resize(width, height)
+  tab = open_window(width, height, has_touch_screen: width == 390)
   var most_choices = 0
   for week in 0..20 {
     tab.store(:local, "diary", save_text(7, plans, List.filled(week, Pouring())))
     expect tab.count(css("#save-notice")) == (if week < 19 { 1 } else { 0 })
-    expect is_all_in_view(tab, height)
+    expect ["#open-jars", "#nectar"].all(id => is_in_window(tab, css(id), width, height))
     most_choices = max(most_choices, tab.count(css(".load")))
   }
 
@@ -142,7 +136,7 @@ test "a keeper who scrolled down to the scout finds the choices in view when the
   expect tab.bounding_box(css("#coins")).y < 0.0
   tab.click("Send the bees")
   wait(1s)
-  expect is_all_in_view(tab, 844) and tab.bounding_box(css("#coins")).y >= 0.0
+  expect ["#coins", "#open-jars", "#nectar"].all(id => is_in_window(tab, css(id), 390, 844))
 
   tab.click("Pour")
   wait(3s)
@@ -174,30 +168,18 @@ test "wherever the second half of a double click lands, it neither pours nor cho
     == [true, true, false, false]
 }
 
-fn is_in_window(box: BoundingBox, height: Int) -> Bool {
-  box.y >= 0.0 and box.y + box.height <= F64(height)
-}
-
-// Whether every match is wholly in the window, and clear of the bars that stay at its foot.
-fn is_in_sight(tab: BrowserTab, target: Str, height: Int) -> Bool {
-  bars = tab.bounding_boxes(css("#nectar footer, .controls"))
-  tab.bounding_boxes(target).all(box => {
-    is_in_window(box, height) and not bars.any(bar => bar.overlaps(box))
-  })
-}
-
-fn can_see_to_pour(tab: BrowserTab, height: Int) -> Bool {
-  is_in_sight(tab, css(".choices li"), height)
-    and ["Pour", css("#coins-after")].all(target => is_in_window(tab.bounding_box(target), height))
+fn can_see_to_pour(tab: BrowserTab, width: Int, height: Int) -> Bool {
+  is_in_sight(tab, css(".choices li"), width, height)
+    and ["Pour", css("#coins-after")].all(target => is_in_window(tab, target, width, height))
 }
 
 fn four_weeks() -> List<List<Flower>> { opening + [List.filled(5, Flower.moonclover)] }
 
 test "on a phone held sideways, six choices and Pour are in view, after landing or taking back" {
   set_time_limit(120s)
-  height = each(390, 340)
+  (width, height) = (844, each(390, 340))
   tab = resume(7, four_weeks())
-  tab.resize(844, height)
+  tab.resize(width, height)
   expect tab.texts(css("#coins")) == ["285 coins"]
   send(tab, Flower.all)
   wait(1s)
@@ -206,17 +188,17 @@ test "on a phone held sideways, six choices and Pour are in view, after landing 
       "Moonclover 3 drops", "Emberpoppy 1 drop", "Duskbell 5 drops", "Sunspur 2 drops",
       "Blushwort 6 drops", "Fenstar 1 drop", "356 coins afterwards",
     ]
-    expect tab.count(css(".choices button")) == 12 and can_see_to_pour(tab, height)
+    expect tab.count(css(".choices button")) == 12 and can_see_to_pour(tab, width, height)
     tab.click("Pour")
     wait(3s)
     tab.click("Take back")
   }
 
-  expect can_see_to_pour(tab, height)
+  expect can_see_to_pour(tab, width, height)
 }
 
 // Tabs from the heading through every choice, and back.
-fn expect_focus_in_sight(tab: BrowserTab, height: Int) {
+fn expect_focus_in_sight(tab: BrowserTab, width: Int, height: Int) {
   names = List.filled_by(tab.count(css(".choices button")), i => {
     tab.name_of(css(".choices li:nth-child({i / 2 + 1}) button:nth-child({i % 2 + 1})"))
   })
@@ -224,7 +206,7 @@ fn expect_focus_in_sight(tab: BrowserTab, height: Int) {
   for (key, stops) in [("tab", names), ("shift+tab", names.reversed()[1..].list())] {
     for name in stops {
       tab.press(key)
-      expect tab.is_focused(name) and is_in_sight(tab, name, height)
+      expect tab.is_focused(name) and is_in_sight(tab, name, width, height)
     }
   }
 }
@@ -237,18 +219,14 @@ test "Tab never takes the keeper to a choice that's under Pour" {
   send(tab, opening[0])
   wait(1s)
   expect tab.count(css(".choices button")) == 8
-  expect_focus_in_sight(tab, height)
+  expect_focus_in_sight(tab, width, height)
 }
 
 test "in any window, however it was scrolled, all the choices come into view, and stay so for Tab" {
   set_time_limit(240s)
   (width, height) = each((320, 568), (568, 320), (667, 375), (844, 340), (1001, 400), (1920, 500))
   plans = plans_from(Flower.all)
-  tab = open_blank_tab()
-  if width < 1000 { tab.add_touch_screen() }
-  tab.set_frame_rate(2)
-  tab.visit("/")
-  tab.resize(width, height)
+  tab = open_window(width, height, has_touch_screen: width < 1000)
 
   // Week 20 is taken back from the summer's end.
   for (weeks, scroll) in [(four_weeks(), -3000.0), (plans[..9], 3000.0), (plans[..19], 300.0)] {
@@ -257,7 +235,7 @@ test "in any window, however it was scrolled, all the choices come into view, an
       tab.scroll_by(css("#shelf"), 0.0, scroll)
       for key in keys { tab.press(key) }
       wait(1s)
-      expect can_see_to_pour(tab, height)
+      expect can_see_to_pour(tab, width, height)
       if keys == ["u"] { continue }
       tab.press("p")
       wait(2s)
@@ -265,7 +243,7 @@ test "in any window, however it was scrolled, all the choices come into view, an
 
     // Now the choices begin under Pour, or below the window.
     tab.scroll_by(css("#nectar footer"), 0.0, -3000.0)
-    expect_focus_in_sight(tab, height)
+    expect_focus_in_sight(tab, width, height)
   }
 }
 
@@ -275,7 +253,7 @@ test "in a short window a damaged save's notice is seen first, and then the choi
   tab.resize(844, 340)
   tab.store(:local, "diary", save_text(7, opening, []))
   if each(false, true) { tab.reload() }
-  expect is_in_sight(tab, css("#save-notice"), 340)
+  expect is_in_sight(tab, css("#save-notice"), 844, 340)
   tab.click("Dismiss")
-  expect can_see_to_pour(tab, 340)
+  expect can_see_to_pour(tab, 844, 340)
 }

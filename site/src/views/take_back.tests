@@ -1,16 +1,13 @@
 // Taking back a pouring, as the keeper meets it on the page.
-import test_tabs { BoundingBox, BrowserTab, css, open_blank_tab, open_tab, wait }
-import ../player { open_save, place, play, resume, send }
+import test_tabs { BoundingBox, BrowserTab, css, wait }
+import ../player { open_page, open_save, open_window, place, play, resume, send, standing, tap_at }
 import ../rules/flowers { Flower }
 import ../rules/pouring { Pouring }
 import ../rules/samples { plans_from, scouts_game, scouts_plans }
 import ../saves { opening, save_text }
+import ../sight { is_in_window }
 
 with test_tabs
-
-fn standing(tab: BrowserTab) -> List<Text> {
-  tab.texts(css("#date b, #coins, #open-jars small, #save-notice"))
-}
 
 // Each waiting flower's drops, and then the jar that's chosen for them.
 fn choices(tab: BrowserTab) -> List<Text> { tab.texts(css(".load, #nectar [aria-pressed=true]")) }
@@ -116,8 +113,7 @@ test "taking back is saved at once, for a reload and for another tab" {
   first = open_save(save_text(7, opening, [[], []]))
   first.click("Pour")
   first.reload()
-  second = open_tab("/")
-  second.set_frame_rate(2)
+  second = open_page()
   second.click("Jar 2: Mostly Moonclover, 90 coins")
   first.click("Take back")
   for tab in [first, second] {
@@ -230,11 +226,7 @@ test "How to play tells of taking back, and lists its key" {
 test "the button is in view once the nectar has run in, even if the keeper had scrolled to pour" {
   set_time_limit(240s)
   (width, height) = each((390, 844), (1280, 800))
-  tab = open_blank_tab()
-  if width == 390 { tab.add_touch_screen() }
-  tab.set_frame_rate(2)
-  tab.visit("/")
-  tab.resize(width, height)
+  tab = open_window(width, height, has_touch_screen: width == 390)
   plans = plans_from(Flower.all)
   for week in [0, 12, 19] {
     for (is_still, scroll) in [(false, 0.0), (false, 2000.0), (true, 0.0), (true, 2000.0)] {
@@ -243,8 +235,7 @@ test "the button is in view once the nectar has run in, even if the keeper had s
       tab.scroll_by(css("#nectar"), 0.0, scroll)
       tab.click("Pour")
       wait(2s)
-      box = tab.bounding_box("Take back")
-      expect tab.is_enabled("Take back") and box.y >= 0.0 and box.y + box.height <= F64(height)
+      expect tab.is_enabled("Take back") and is_in_window(tab, "Take back", width, height)
     }
   }
 }
@@ -273,9 +264,7 @@ fn press_twice(tab: BrowserTab, button: Str, spot: BoundingBox, is_touch: Bool) 
   }
 
   for _ in 0..2 {
-    page = tab.bounding_box(css("main"))
-    tab.finger_down(css("main"), spot.x - page.x, spot.y - page.y)
-    tab.finger_up()
+    tap_at(tab, spot.x, spot.y)
     wait(200ms)
   }
 }
