@@ -1,5 +1,5 @@
 import test_tabs { css, open_tab, wait }
-import ./player { open_page, place, play, resume, send }
+import ./player { place, play, resume, send }
 import ./rules/samples { plans_from }
 import ./saves { opening, save_text }
 import ./sight { is_in_window }
@@ -69,37 +69,6 @@ test "Same again drops a bee when the colony shrinks" {
   expect tab.texts(css("#sunspur .party")) == ["6"] and tab.is_enabled("Send the bees")
 }
 
-test "a reload keeps the game, and doesn't roll again" {
-  set_time_limit(120s)
-  tab = resume(7, opening[..2])
-  play(tab, opening[2])
-  tab.reload()
-  expect tab.texts(css("#date, #coins")) == ["Week 4 of 20 · May", "216 coins"]
-}
-
-test "a week that's played in another tab replaces the plan that was being made" {
-  set_time_limit(120s)
-  first = resume(7, [])
-  second = open_page()
-  place(first, opening[1])
-  play(second, opening[0])
-  wait(3s)
-  expect first.is_visible("Week 2") and first.is_disabled("Send the bees")
-  play(first, opening[1])
-  wait(3s)
-  expect second.texts(css("#coins")) == ["134 coins"]
-}
-
-test "a damaged save still gives a game that can be played" {
-  set_time_limit(120s)
-  tab = resume(7, [])
-  tab.store(:local, "diary", each("honey", `{"summer":0}`, `{"summer":7,"plans":[["sunspur"]]}`))
-  tab.reload()
-  play(tab, opening[0])
-  wait(3s)
-  expect tab.is_visible("Week 2")
-}
-
 test "nothing is given away until the dice have landed" {
   set_time_limit(120s)
   tab = resume(7, [])
@@ -135,28 +104,6 @@ test "with less motion, a week is shown at once" {
   send(tab, opening[0])
   tab.click("Pour")
   expect tab.texts(css("#coins")) == ["38 coins"]
-}
-
-test "the game goes on when nothing can be saved" {
-  set_time_limit(120s)
-  tab = resume(7, [])
-  tab.set_storage_full(true)
-  for plan in opening { play(tab, plan) }
-  wait(3s)
-  expect tab.texts(css("#coins")) == ["216 coins"]
-}
-
-test "a new summer can be begun when nothing can be saved, and is saved once there's room" {
-  set_time_limit(120s)
-  tab = resume(7, opening)
-  tab.set_storage_full(true)
-  tab.click("New summer")
-  tab.type(css("dialog input"), "12")
-  tab.click("Begin")
-  expect tab.is_visible("Week 1")
-  tab.set_storage_full(false)
-  play(tab, opening[0])
-  expect tab.stored(:local, "diary") == save_text(12, opening[..1], [[]])
 }
 
 test "the page fits a phone at the start, in the middle and at the end" {

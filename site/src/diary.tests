@@ -1,16 +1,15 @@
 import test_tabs { BrowserTab, css, wait }
-import ./player { open_page, open_save, place, play, resume, send }
+import ./player { notices, open_page, open_save, place, play, resume, send }
 import ./rules/samples { plans_from }
 import ./saves { Format, one_jar_text, opening, poured_left_text, save_text }
 import ./sight { is_in_window }
 
+with test_tabs
+
 const unreadable = "Your saved game couldn’t be read, so this is a new summer."
 const cut_short = "Part of your saved game couldn’t be used."
 
-fn notices(tab: BrowserTab) -> List<Text> { tab.texts(css("#save-notice p")) }
-
-test "a newcomer's first week is saved with its summer, so a reload meets the same dice"
-    with test_tabs {
+test "a newcomer's first week is saved with its summer, so a reload meets the same dice" {
   set_time_limit(120s)
   tab = open_page()
   play(tab, opening[0])
@@ -20,9 +19,61 @@ test "a newcomer's first week is saved with its summer, so a reload meets the sa
   expect tab.is_visible("Week 2") and tab.screen() == shown
 }
 
+test "a reload keeps the game, and doesn't roll again" {
+  set_time_limit(120s)
+  tab = resume(7, opening[..2])
+  play(tab, opening[2])
+  tab.reload()
+  expect tab.texts(css("#date, #coins")) == ["Week 4 of 20 · May", "216 coins"]
+}
+
+test "a week that's played in another tab replaces the plan that was being made" {
+  set_time_limit(120s)
+  first = resume(7, [])
+  second = open_page()
+  place(first, opening[1])
+  play(second, opening[0])
+  wait(3s)
+  expect first.is_visible("Week 2") and first.is_disabled("Send the bees")
+  play(first, opening[1])
+  wait(3s)
+  expect second.texts(css("#coins")) == ["134 coins"]
+}
+
+test "a damaged save still gives a game that can be played" {
+  set_time_limit(120s)
+  tab = resume(7, [])
+  tab.store(:local, "diary", each("honey", `{"summer":0}`, `{"summer":7,"plans":[["sunspur"]]}`))
+  tab.reload()
+  play(tab, opening[0])
+  wait(3s)
+  expect tab.is_visible("Week 2")
+}
+
+test "the game goes on when nothing can be saved" {
+  set_time_limit(120s)
+  tab = resume(7, [])
+  tab.set_storage_full(true)
+  for plan in opening { play(tab, plan) }
+  wait(3s)
+  expect tab.texts(css("#coins")) == ["216 coins"]
+}
+
+test "a new summer can be begun when nothing can be saved, and is saved once there's room" {
+  set_time_limit(120s)
+  tab = resume(7, opening)
+  tab.set_storage_full(true)
+  tab.click("New summer")
+  tab.type(css("dialog input"), "12")
+  tab.click("Begin")
+  expect tab.is_visible("Week 1")
+  tab.set_storage_full(false)
+  play(tab, opening[0])
+  expect tab.stored(:local, "diary") == save_text(12, opening[..1], [[]])
+}
+
 // A tab that's frozen, or in the back/forward cache, doesn't hear what another tab saves.
-test "a tab that has fallen behind catches up with an old or new save, and plays no week again"
-    with test_tabs {
+test "a tab that has fallen behind catches up with an old or new save, and plays no week again" {
   set_time_limit(120s)
   format = each(Format.all)
   tab = resume(7, [])
@@ -37,8 +88,7 @@ test "a tab that has fallen behind catches up with an old or new save, and plays
   expect tab.is_visible("Week 5")
 }
 
-test "a tab that has fallen behind doesn't clear an old or new save that it never showed"
-    with test_tabs {
+test "a tab that has fallen behind doesn't clear an old or new save that it never showed" {
   set_time_limit(120s)
   format = each(Format.all)
   tab = resume(7, [])
@@ -54,7 +104,7 @@ test "a tab that has fallen behind doesn't clear an old or new save that it neve
   expect tab.stored(:local, "diary") == save_text(12, [], []) and tab.count(css("dialog")) == 0
 }
 
-test "a save that can't be read is announced, until a week is saved in its place" with test_tabs {
+test "a save that can't be read is announced, until a week is saved in its place" {
   set_time_limit(120s)
   tab = open_save("honey")
   wait(1m)
@@ -69,7 +119,7 @@ test "a save that can't be read is announced, until a week is saved in its place
   expect tab.is_visible("Week 2") and notices(tab) == []
 }
 
-test "an old or new save with a week that can't be played says where it resumes" with test_tabs {
+test "an old or new save with a week that can't be played says where it resumes" {
   set_time_limit(120s)
   format = each(Format.all)
   tab = open_save(poured_left_text(7, [opening[0], [:sunspur], opening[2]], format))
@@ -82,8 +132,7 @@ test "an old or new save with a week that can't be played says where it resumes"
   expect notices(tab) == []
 }
 
-test "whichever week of an old or new save has the wrong bees, the notice names the week on show"
-    with test_tabs {
+test "whichever week of an old or new save has the wrong bees, the notice names the week on show" {
   set_time_limit(120s)
   format = each(Format.all)
   sound = plans_from([:duskbell, :sunspur])
@@ -105,8 +154,7 @@ test "whichever week of an old or new save has the wrong bees, the notice names 
   }
 }
 
-test "wherever an old save is cut off or has a byte spoiled, the keeper is told of the loss"
-    with test_tabs {
+test "wherever an old save is cut off or has a byte spoiled, the keeper is told of the loss" {
   set_time_limit(240s)
   sound = one_jar_text(7, opening[..1])
   tab = resume(7, [])
@@ -120,8 +168,7 @@ test "wherever an old save is cut off or has a byte spoiled, the keeper is told 
   }
 }
 
-test "wherever a new save is cut off or has a byte spoiled, the keeper is told or loses nothing"
-    with test_tabs {
+test "wherever a new save is cut off or has a byte spoiled, the keeper is told or loses nothing" {
   set_time_limit(240s)
   sound = save_text(7, opening[..1], [[:sunspur]])
   marker = sound.find_bytes("open_jars") else panic("it should be a two-jar save")
@@ -142,7 +189,7 @@ test "wherever a new save is cut off or has a byte spoiled, the keeper is told o
   }
 }
 
-test "a pouring that can't be used leaves its week's nectar waiting" with test_tabs {
+test "a pouring that can't be used leaves its week's nectar waiting" {
   set_time_limit(120s)
 
   // No bee went to Duskbell.
@@ -165,14 +212,13 @@ test "a pouring that can't be used leaves its week's nectar waiting" with test_t
   }
 }
 
-test "a misnamed list of pourings isn't taken for a save from when there was one jar"
-    with test_tabs {
+test "a misnamed list of pourings isn't taken for a save from when there was one jar" {
   set_time_limit(120s)
   tab = open_save(save_text(7, opening, [[], [], []]).replace("pourings", "pouring"))
   expect notices(tab) == ["{cut_short} It resumes at week 1."] and tab.is_visible("Pour")
 }
 
-test "a pouring with no nectar to pour is announced" with test_tabs {
+test "a pouring with no nectar to pour is announced" {
   set_time_limit(120s)
   dry: Plan = List.filled(5, Flower.blushwort)
   tab = resume(1, [])
@@ -182,7 +228,7 @@ test "a pouring with no nectar to pour is announced" with test_tabs {
   }
 }
 
-test "the same nectar waits in every tab, and is poured just once" with test_tabs {
+test "the same nectar waits in every tab, and is poured just once" {
   set_time_limit(120s)
   first = resume(7, [])
   second = open_page()
@@ -200,7 +246,7 @@ test "the same nectar waits in every tab, and is poured just once" with test_tab
     == ["Sunspur 2", "Left", "Left"]
 }
 
-test "a tab that has fallen behind doesn't pour a week that's been poured" with test_tabs {
+test "a tab that has fallen behind doesn't pour a week that's been poured" {
   set_time_limit(120s)
   tab = open_save(save_text(7, opening[..1], []))
   newer = save_text(7, opening[..2], [[:sunspur]])
@@ -217,12 +263,11 @@ fn saves_with_no_week(wrong: Plan) -> List<Text> {
   ["honey", one_jar_text(7, [wrong]), poured_left_text(7, [wrong])]
 }
 
-// The ways in which a tab can come upon a save.
-type Arrival = visit | link | other_tab | frozen_tab | frozen_newcomer
+// The ways in which a tab can come upon a save, apart from a link, which new_summer.tests has.
+type Arrival = visit | other_tab | frozen_tab | frozen_newcomer
 
 fn come_upon(text: Str, arrival: Arrival) -> BrowserTab {
   if arrival == :visit { return open_save(text) }
-  if arrival == :link { return open_save(text, address: "/?summer=9") }
 
   tab = if arrival == :frozen_newcomer { open_page() } else { resume(8, []) }
   expect notices(tab) == []
@@ -231,9 +276,9 @@ fn come_upon(text: Str, arrival: Arrival) -> BrowserTab {
   tab
 }
 
-test "however a tab comes upon a damaged save, old or new, it says so" with test_tabs {
+test "however a tab comes upon a damaged save, old or new, it says so" {
   set_time_limit(120s)
-  arrival = each(Arrival.visit, :link, :other_tab, :frozen_tab, :frozen_newcomer)
+  arrival = each(Arrival.all)
   damaged = each(saves_with_no_week([:sunspur]))
   is_readable = damaged != "honey"
   tab = come_upon(damaged, arrival)
@@ -247,19 +292,11 @@ test "however a tab comes upon a damaged save, old or new, it says so" with test
     expect notices(tab) == [unreadable]
   }
 
-  if arrival == :link and is_readable {
-    expect tab.stored(:local, "diary") == damaged
-    tab.click("Cancel")
-  } else if arrival == :link {
-    expect tab.stored(:local, "diary") == save_text(9, [], [])
-  }
-
   if tab.is_visible("Pour") { tab.click("Pour") } else { send(tab, opening[0]) }
   expect notices(tab) == []
 }
 
-test "a first visit has no notice, and nor has an old or new save with nothing lost"
-    with test_tabs {
+test "a first visit has no notice, and nor has an old or new save with nothing lost" {
   set_time_limit(120s)
   format = each(Format.all)
   tab = open_page()
@@ -273,8 +310,7 @@ test "a first visit has no notice, and nor has an old or new save with nothing l
   expect tab.is_visible("Week 4")
 }
 
-test "a dismissed notice stays away, until the page opens or an old or new save is damaged again"
-    with test_tabs {
+test "a dismissed notice stays away, until the page opens or an old or new save is damaged again" {
   set_time_limit(120s)
   format = each(Format.all)
   damaged = poured_left_text(7, [opening[0], []], format)
@@ -294,8 +330,7 @@ test "a dismissed notice stays away, until the page opens or an old or new save 
   expect notices(tab) == ["{cut_short} It resumes at week 2."]
 }
 
-test "an old or new save's notice outlasts a save that fails, and a new summer ends it in every tab"
-    with test_tabs {
+test "an old or new save's notice outlasts a save that fails, and a new summer ends it in every tab" {
   set_time_limit(120s)
   tab = open_save(each(saves_with_no_week([])))
   other = open_page()
@@ -311,7 +346,7 @@ test "an old or new save's notice outlasts a save that fails, and a new summer e
   expect notices(tab) == [] and notices(other) == []
 }
 
-test "on a small phone, the notice is in view and covers nothing" with test_tabs {
+test "on a small phone, the notice is in view and covers nothing" {
   set_time_limit(120s)
   tab = open_save("honey")
   tab.resize(320, 568)
@@ -319,63 +354,4 @@ test "on a small phone, the notice is in view and covers nothing" with test_tabs
   expect is_in_window(tab, css("#save-notice"), 320, 568)
   expect not tab.overflows_horizontally(css("html, #save-notice"))
   expect not tab.bounding_boxes(css("header, .meadow, .controls")).any(box => box.overlaps(notice))
-}
-
-// Each of these can be read, and has bees sent in it.
-fn saves_with_bees() -> List<Text> {
-  var saves = List<Text>()
-  for week, plan in opening[..2] {
-    for wrong in [[], plan[..1], plan + [:fenstar]] {
-      saves.push(save_text(7, opening[..week] + [wrong] + opening[week + 1..], [[], [], []]))
-    }
-  }
-
-  for sound in [
-    one_jar_text(7, opening),
-    save_text(7, opening[..1], []),
-    save_text(7, opening, [[], [], []]),
-    save_text(7, opening[..1], [[:duskbell]]),
-  ] {
-    saves.push(sound)
-    for word in ["plans", "open_jars", "pourings"].filter(word => sound.contains(word)) {
-      saves.push(sound.replace(word, "x"))
-    }
-  }
-
-  saves
-}
-
-// The ways in which a summer could be begun over a save by a keeper who hasn't chosen to clear it.
-type Slip = other_link | own_link | enter_after_dismissing | enter_while_frozen
-
-test "a readable save with bees in it, old or new, stays whatever its damage, until she chooses Begin"
-    with test_tabs {
-  set_time_limit(240s)
-  slip = each(Slip.other_link, :own_link, :enter_after_dismissing, :enter_while_frozen)
-  unplayed = save_text(7, [], [])
-  tab = open_save(unplayed)
-  for text in saves_with_bees() {
-    tab.store(:local, "diary", unplayed)
-    tab.store(:local, "diary", text, is_heard: slip != :enter_while_frozen)
-    match slip {
-      :other_link => tab.visit("/?summer=9")
-      :own_link => tab.visit("/?summer=7")
-      :enter_after_dismissing => {
-        if tab.is_visible("Dismiss") { tab.click("Dismiss") }
-        tab.press_in("New summer", "enter")
-      }
-      :enter_while_frozen => {
-        tab.press_in("New summer", "enter")
-        tab.press("enter")
-      }
-    }
-
-    expect tab.stored(:local, "diary") == text
-    expect tab.texts(css("dialog p")) == List.filled(
-      if slip == :own_link { 0 } else { 1 },
-      "This clears the shelf from summer no. 7.",
-    )
-    tab.press("enter")
-    expect tab.stored(:local, "diary") == text and tab.count(css("dialog")) == 0
-  }
 }

@@ -67,6 +67,8 @@ pub fn standing(tab: BrowserTab) -> List<Text> {
   tab.texts(css("#date b, #coins, #open-jars small, #save-notice"))
 }
 
+pub fn notices(tab: BrowserTab) -> List<Text> { tab.texts(css("#save-notice p")) }
+
 // The meadow's colors along a line across one patch, a fraction of the way down it.
 pub fn colors_across(tab: BrowserTab, flower: Flower, down: F64) -> List<TestColor> {
   field = tab.bounding_box(css("#field"))

@@ -1,7 +1,8 @@
+// Beginning another summer, and every test of a link, whether the save is sound or damaged.
 import test_tabs { BrowserTab, css, open_blank_tab, wait }
-import ../player { open_save, place, resume, send }
+import ../player { notices, open_save, place, resume, send }
 import ../rules/samples { plans_from }
-import ../saves { Format, opening, poured_left_text, save_text }
+import ../saves { Format, one_jar_text, opening, poured_left_text, save_text }
 
 with test_tabs
 
@@ -182,4 +183,84 @@ test "a sound save with no bees sent, old or new, gives way to a link at once" {
   tab = open_save(poured_left_text(7, [], each(Format.all)), address: "/?summer=9")
   expect tab.count(css("#save-notice, dialog")) == 0
   expect tab.stored(:local, "diary") == save_text(9, [], [])
+}
+
+test "a link begins its summer at once over a save that can't be read, and the notice stays" {
+  set_time_limit(120s)
+  tab = open_save("honey", address: "/?summer=9")
+  wait(3s)
+  expect notices(tab) == ["Your saved game couldn’t be read, so this is a new summer."]
+  expect tab.stored(:local, "diary") == save_text(9, [], [])
+  send(tab, opening[0])
+  expect notices(tab) == []
+}
+
+test "a link leaves a damaged save's notice up, old or new, until the keeper plays on" {
+  set_time_limit(120s)
+  damaged = poured_left_text(7, [[:sunspur]], each(Format.all))
+  tab = open_save(damaged, address: "/?summer=9")
+  wait(3s)
+  expect tab.is_visible("Week 1") and notices(tab) == [resumes]
+  expect tab.stored(:local, "diary") == damaged
+  tab.click("Cancel")
+  send(tab, opening[0])
+  expect notices(tab) == []
+}
+
+// Each of these can be read, and has bees sent in it.
+fn saves_with_bees() -> List<Text> {
+  var saves = List<Text>()
+  for week, plan in opening[..2] {
+    for wrong in [[], plan[..1], plan + [:fenstar]] {
+      saves.push(save_text(7, opening[..week] + [wrong] + opening[week + 1..], [[], [], []]))
+    }
+  }
+
+  for sound in [
+    one_jar_text(7, opening),
+    save_text(7, opening[..1], []),
+    save_text(7, opening, [[], [], []]),
+    save_text(7, opening[..1], [[:duskbell]]),
+  ] {
+    saves.push(sound)
+    for word in ["plans", "open_jars", "pourings"].filter(word => sound.contains(word)) {
+      saves.push(sound.replace(word, "x"))
+    }
+  }
+
+  saves
+}
+
+// The ways in which a summer could be begun over a save by a keeper who hasn't chosen to clear it.
+type Slip = other_link | own_link | enter_after_dismissing | enter_while_frozen
+
+test "a readable save with bees in it, old or new, stays whatever its damage, until she chooses Begin" {
+  set_time_limit(240s)
+  slip = each(Slip.other_link, :own_link, :enter_after_dismissing, :enter_while_frozen)
+  unplayed = save_text(7, [], [])
+  tab = open_save(unplayed)
+  for text in saves_with_bees() {
+    tab.store(:local, "diary", unplayed)
+    tab.store(:local, "diary", text, is_heard: slip != :enter_while_frozen)
+    match slip {
+      :other_link => tab.visit("/?summer=9")
+      :own_link => tab.visit("/?summer=7")
+      :enter_after_dismissing => {
+        if tab.is_visible("Dismiss") { tab.click("Dismiss") }
+        tab.press_in("New summer", "enter")
+      }
+      :enter_while_frozen => {
+        tab.press_in("New summer", "enter")
+        tab.press("enter")
+      }
+    }
+
+    expect tab.stored(:local, "diary") == text
+    expect tab.texts(css("dialog p")) == List.filled(
+      if slip == :own_link { 0 } else { 1 },
+      "This clears the shelf from summer no. 7.",
+    )
+    tab.press("enter")
+    expect tab.stored(:local, "diary") == text and tab.count(css("dialog")) == 0
+  }
 }

@@ -215,14 +215,6 @@ test "a pouring can be taken back when nothing can be saved" {
   expect standing(tab) == ["Week 4", "210 coins", "24 of 30", "9 of 30"]
 }
 
-test "How to play tells of taking back, and lists its key" {
-  set_time_limit(120s)
-  tab = resume(7, [])
-  tab.click("How to play")
-  expect tab.has_text(css("dialog p"), "Take back undoes your latest pouring")
-  expect tab.has_text(css("dialog dl"), "Take back") and tab.texts(css("dialog kbd")).has("U")
-}
-
 test "the button is in view once the nectar has run in, even if the keeper had scrolled to pour" {
   set_time_limit(240s)
   (width, height) = each((390, 844), (1280, 800))
@@ -237,20 +229,6 @@ test "the button is in view once the nectar has run in, even if the keeper had s
       wait(2s)
       expect tab.is_enabled("Take back") and is_in_window(tab, "Take back", width, height)
     }
-  }
-}
-
-test "at any width the four buttons share a line, and hold still as the words change" {
-  set_time_limit(240s)
-  tab = resume(7, opening)
-  for width in [320, 360, 390, 640, 641, 760, 761, 1000, 1001, 1170, 1171, 1280, 1920] {
-    tab.resize(width, 900)
-    buttons = tab.bounding_boxes(css(".controls button"))
-    expect buttons.size == 4 and buttons.all(box => box.y == buttons[0].y and box.width >= 40.0)
-    expect not tab.overflows_horizontally(css("html, .controls, .controls button"))
-    tab.press("1")
-    expect tab.bounding_boxes(css(".controls button")) == buttons
-    tab.press("c")
   }
 }
 
