@@ -1,7 +1,8 @@
 import test_tabs { css, open_tab, wait }
-import ./player { place, play, resume, send }
+import ./player { open_page, open_save, place, play, resume, send, standing }
+import ./rules/flowers { Flower }
 import ./rules/samples { plans_from }
-import ./saves { opening, save_text }
+import ./saves { opening, save_text, scouts_save_text }
 import ./sight { is_in_window }
 
 with test_tabs
@@ -15,6 +16,27 @@ test "the meadow has sky above and grass below, at any size" {
     (tab.color_at(css("#scenery"), 180.0, 2.0), tab.color_at(css("#scenery"), 340.0, 400.0))
   expect sky.b > sky.r
   expect grass.g > grass.r > grass.b
+}
+
+test "a newcomer who opens summer 7 by its link is talked through a first week, for 38 coins" {
+  set_time_limit(120s)
+  tab = open_page("/?summer=7")
+  expect tab.texts(css(".speech, #shelf p")) == [
+    "I know no more than you do. Send each bee to a different patch, and we’ll see what they roll.",
+    "Your honey will stand here, a jar at a time.",
+  ]
+  place(tab, [:moonclover, :moonclover])
+  expect tab.is_visible("Choose patches for 3 more bees.")
+  place(tab, [:emberpoppy, :sunspur, :fenstar])
+  expect tab.is_visible("All 5 bees are placed.")
+
+  tab.click("Send the bees")
+  wait(1s)
+  tab.click("Pour")
+  wait(3s)
+  expect standing(tab) == ["Week 2", "38 coins", "19 of 30", "0 of 30"]
+  expect tab.name_of(css("#notes-moonclover")) == "8.0 in week 1"
+  expect tab.name_of(css("#notes-duskbell")) == "No visits"
 }
 
 test "three weeks are played, and the signs and the purse follow the rolls" {
@@ -67,6 +89,19 @@ test "Same again drops a bee when the colony shrinks" {
   tab = resume(7, plans_from([:sunspur])[..14])
   tab.click("Same again")
   expect tab.texts(css("#sunspur .party")) == ["6"] and tab.is_enabled("Send the bees")
+}
+
+test "the bee that Same again drops is the last that was placed" {
+  set_time_limit(120s)
+  (keys, bees) = each(("1234561", "111111"), ("1123456", "21111-"))
+  tab = open_save(scouts_save_text(7, weeks: 13))
+  for key in "{keys}s".chars { tab.press("{key}") }
+  wait(1s)
+  tab.click("Pour")
+  tab.click("Same again")
+  expect tab.is_visible("Week 15") and tab.is_visible("All 6 bees are placed.")
+  counts = Flower.all.map(flower => tab.texts(css("#{flower.name} .party")).first() else "-")
+  expect counts.join("") == bees
 }
 
 test "nothing is given away until the dice have landed" {

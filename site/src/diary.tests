@@ -1,7 +1,7 @@
 import test_tabs { BrowserTab, css, wait }
 import ./player { notices, open_page, open_save, place, play, resume, send }
 import ./rules/samples { plans_from }
-import ./saves { Format, one_jar_text, opening, poured_left_text, save_text }
+import ./saves { Format, cut_save_text, one_jar_text, opening, poured_left_text, save_text }
 import ./sight { is_in_window }
 
 with test_tabs
@@ -344,6 +344,22 @@ test "an old or new save's notice outlasts a save that fails, and a new summer e
   tab.click("Begin")
   wait(1s)
   expect notices(tab) == [] and notices(other) == []
+}
+
+test "a notice outlasts a new summer that can't be saved, and goes once its bees are" {
+  set_time_limit(120s)
+  tab = open_save(cut_save_text())
+  tab.set_storage_full(true)
+  tab.reload()
+  tab.click("New summer")
+  tab.type(css("dialog input"), "12")
+  tab.click("Begin")
+  expect tab.count(css("dialog")) == 0 and tab.stored(:local, "diary") == cut_save_text()
+  expect notices(tab) == ["{cut_short} It resumes at week 1."]
+
+  tab.set_storage_full(false)
+  send(tab, opening[0])
+  expect notices(tab) == [] and tab.stored(:local, "diary") == save_text(12, opening[..1], [])
 }
 
 test "on a small phone, the notice is in view and covers nothing" {

@@ -1,5 +1,5 @@
 import test_tabs { BrowserTab, css, wait }
-import ./player { open_save, resume }
+import ./player { open_save, resume, standing }
 import ./rules/samples { plans_from }
 import ./saves { opening, poured_left_text, save_text }
 
@@ -88,4 +88,13 @@ test "while nectar waits, a number switches its flower's jar, and only P pours" 
   wait(3s)
   expect tab.texts(css("#coins, #open-jars small")) == ["210 coins", "24 of 30", "9 of 30"]
   expect tab.stored(:local, "diary") == save_text(7, opening, [[], [], [:sunspur, :blushwort]])
+}
+
+test "C skips the dice or the nectar that's running in, and doesn't keep the jars above" {
+  set_time_limit(120s)
+  tab = resume(7, [])
+  for key in "11246sc".chars { tab.press("{key}") }
+  expect tab.is_visible("Pour")
+  for key in ["p", "c"] { tab.press(key) }
+  expect standing(tab)[..2] == ["Week 2", "38 coins"] and tab.count(css(".is-at-jars")) == 0
 }

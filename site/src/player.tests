@@ -10,8 +10,8 @@ import ./saves { poured_left_text }
 const frames_a_second = 2
 
 // Opens the page with whatever is saved, which is how a test gets a second tab.
-pub fn open_page() -> BrowserTab {
-  tab = open_tab("/")
+pub fn open_page(address: Str = "/") -> BrowserTab {
+  tab = open_tab(address)
   tab.set_frame_rate(frames_a_second)
   tab
 }
@@ -53,6 +53,13 @@ pub fn play(tab: BrowserTab, plan: Plan, right: Pouring = []) {
   wait(1s)
   for flower in right { tab.click("{flower.title} right") }
   tab.click("Pour")
+}
+
+// Takes the scout's advice for both the bees and the pouring. It needs reduced motion.
+pub fn follow_scout(tab: BrowserTab, weeks: Int) {
+  for _ in 0..weeks {
+    for key in ["f", "s", "f", "p"] { tab.press(key) }
+  }
 }
 
 // Taps a spot of the window, whatever has come to be there.

@@ -3,6 +3,7 @@ import ./rules/flowers { Flower }
 import ./rules/game { Plan }
 import ./rules/meadow { Summer }
 import ./rules/pouring { Pouring }
+import ./rules/samples { scouts_game, scouts_plans }
 
 // Three weeks of summer 7, from which the tests' answers are worked out by hand. These are the
 // rolls, in the order in which they're poured if they all go left.
@@ -38,4 +39,14 @@ pub fn poured_left_text(summer: Summer, plans: [Plan], format: Format = :two_jar
     :one_jar => one_jar_text(summer, plans)
     :two_jars => save_text(summer, plans, List.filled(plans.size, Pouring()))
   }
+}
+
+// The save of a keeper who has followed the scout for this many weeks.
+pub fn scouts_save_text(summer: Summer, weeks: Int) -> Text {
+  save_text(summer, scouts_plans(summer)[..weeks], scouts_game(summer).pourings[..weeks])
+}
+
+// The three weeks, with week 1's plan cut to one bee.
+pub fn cut_save_text() -> Text {
+  save_text(7, [opening[0][..1], opening[1], opening[2]], [[], [], []])
 }

@@ -1,5 +1,5 @@
 import test_tabs { BoundingBox, BrowserTab, css, wait }
-import ../player { place, play, resume, tap_at }
+import ../player { place, play, resume, standing, tap_at }
 import ../rules/samples { plans_from }
 import ../rules/flowers { Flower }
 import ../saves { opening, save_text }
@@ -152,4 +152,26 @@ test "left alone after pouring, the keeper sees the nectar run in, and then the 
   expect is_in_window(tab, css("#open-jars"), width, height) and not tab.is_visible("216 coins")
   wait(3s)
   expect tab.is_visible("216 coins") and 0.0 <= tab.bounding_box(css(".meadow")).y < 100.0
+}
+
+fn are_jars_above_meadow(tab: BrowserTab) -> Bool {
+  tab.bounding_box(css("#open-jars")).y < tab.bounding_box(css(".meadow")).y
+}
+
+test "jars that a quick bee left above the meadow stay there after Clear, until the next pouring" {
+  set_time_limit(120s)
+  tab = resume(7, opening[..2])
+  tab.resize(768, 1024)
+  play(tab, opening[2])
+  wait(200ms)
+  for key in ["1", "c"] { tab.press(key) }
+  wait(3s)
+  expect tab.texts(css("#date b, #coins, .party")) == ["Week 4", "216 coins"]
+  expect are_jars_above_meadow(tab)
+
+  tab.press("u")
+  expect standing(tab)[..2] == ["Week 3", "134 coins"]
+  tab.press("p")
+  wait(3s)
+  expect standing(tab)[..2] == ["Week 4", "216 coins"] and not are_jars_above_meadow(tab)
 }

@@ -1,8 +1,8 @@
 // Beginning another summer, and every test of a link, whether the save is sound or damaged.
 import test_tabs { BrowserTab, css, open_blank_tab, wait }
-import ../player { notices, open_save, place, resume, send }
+import ../player { follow_scout, notices, open_page, open_save, place, resume, send }
 import ../rules/samples { plans_from }
-import ../saves { Format, one_jar_text, opening, poured_left_text, save_text }
+import ../saves { Format, cut_save_text, one_jar_text, opening, poured_left_text, save_text }
 
 with test_tabs
 
@@ -55,6 +55,32 @@ test "a link doesn't wipe out a game that's under way, in an old or new save" {
   }
 
   expect tab.value(css("dialog input")) == "9"
+}
+
+test "a link that names no summer says so, and changes nothing" {
+  set_time_limit(120s)
+  saved = poured_left_text(7, opening)
+  tab = open_save(saved, address: "/?summer={each("0", "100000", "soon")}")
+  expect tab.is_visible("That link doesn’t name a summer.")
+  expect tab.texts(css("#date b, #coins, dialog")) == ["Week 4", "216 coins"]
+  expect tab.stored(:local, "diary") == saved
+}
+
+test "the last summer can be opened by its link, played to the end and passed on" {
+  set_time_limit(120s)
+  tab = open_page("/?summer=99999")
+  tab.set_reduced_motion(true)
+  follow_scout(tab, weeks: 20)
+  expect tab.texts(css("#takings :is(h2, dd), #blooms p")) == [
+    "15 jars from summer no. 99999",
+    "1,386",
+    "1,386",
+    "2,006",
+    "Your bees missed 4 of the 31 weeks of bloom. Blushwort was the one that got away.",
+  ]
+  tab.click("Challenge a friend")
+  expect tab.copied() is some(link) and link.ends_with("/?summer=99999")
+  expect tab.is_visible("The link is copied. Whoever opens it will meet the same dice.")
 }
 
 test "a link doesn't wipe out the first week's nectar either" {
@@ -150,14 +176,10 @@ test "with no game to clear, the dialog opens at its number" {
 
 const resumes = "Part of your saved game couldn’t be used. It resumes at week 1."
 
-fn cut_save() -> Text {
-  save_text(7, [opening[0][..1], opening[1], opening[2]], [[], [], []])
-}
-
 test "a link asks before it clears a save whose first week can't be played" {
   set_time_limit(120s)
   misnamed = save_text(7, opening, [[], [], []]).replace("plans", "plan")
-  damaged = each(cut_save(), misnamed)
+  damaged = each(cut_save_text(), misnamed)
   tab = open_save(damaged, address: "/?summer=9")
   expect tab.texts(css("dialog p")) == ["This clears the shelf from summer no. 7."]
   expect tab.value(css("dialog input")) == "9"
@@ -173,9 +195,9 @@ test "a link asks before it clears a save whose first week can't be played" {
 
 test "a link to a damaged save's own summer asks nothing and saves nothing" {
   set_time_limit(120s)
-  tab = open_save(cut_save(), address: "/?summer=7")
+  tab = open_save(cut_save_text(), address: "/?summer=7")
   expect tab.texts(css("#save-notice p, dialog")) == [resumes]
-  expect tab.stored(:local, "diary") == cut_save()
+  expect tab.stored(:local, "diary") == cut_save_text()
 }
 
 test "a sound save with no bees sent, old or new, gives way to a link at once" {

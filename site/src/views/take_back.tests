@@ -1,10 +1,12 @@
 // Taking back a pouring, as the keeper meets it on the page.
 import test_tabs { BoundingBox, BrowserTab, css, wait }
-import ../player { open_page, open_save, open_window, place, play, resume, send, standing, tap_at }
+import ../player {
+  follow_scout, open_page, open_save, open_window, place, play, resume, send, standing, tap_at,
+}
 import ../rules/flowers { Flower }
 import ../rules/pouring { Pouring }
 import ../rules/samples { plans_from, scouts_game, scouts_plans }
-import ../saves { opening, save_text }
+import ../saves { opening, save_text, scouts_save_text }
 import ../sight { is_in_window }
 
 with test_tabs
@@ -129,7 +131,7 @@ test "taking back is saved at once, for a reload and for another tab" {
 
 test "a keeper who follows the scout ends the same, though she takes back week 10" {
   set_time_limit(120s)
-  tab = open_save(save_text(7, scouts_plans(7)[..10], scouts_game(7).pourings[..10]))
+  tab = open_save(scouts_save_text(7, weeks: 10))
   tab.set_reduced_motion(true)
   expect standing(tab)[..2] == ["Week 11", "922 coins"] and tab.count(css("#shelf button")) == 7
   tab.click("Take back")
@@ -137,10 +139,7 @@ test "a keeper who follows the scout ends the same, though she takes back week 1
   expect choices(tab) == ["Duskbell 20 drops", "Right", "Fenstar 4 drops", "Right"]
 
   tab.click("Pour")
-  for _ in 10..20 {
-    for key in ["f", "s", "f", "p"] { tab.press(key) }
-  }
-
+  follow_scout(tab, weeks: 10)
   expect tab.texts(css("#coins, #takings h2")) == ["1,725 coins", "16 jars from summer no. 7"]
 }
 

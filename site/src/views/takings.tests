@@ -1,8 +1,8 @@
 import test_tabs { BrowserTab, css, wait }
-import ../player { open_save, play, resume }
+import ../player { notices, open_save, play, resume, send, standing }
 import ../rules/samples { plans_from, scouts_game, scouts_plans }
 import ../rules/flowers { Flower }
-import ../saves { save_text }
+import ../saves { save_text, scouts_save_text }
 
 test "the verdict says who came out ahead" {
   expect verdict(99, 100, 200) == "The scout beat you by 1 coin."
@@ -51,7 +51,7 @@ fn shelf(tab: BrowserTab) -> List<Text> {
 test "the summer ends only with week 20's pouring, which shelves both open jars" with test_tabs {
   set_time_limit(120s)
   pourings = scouts_game(7).pourings
-  tab = open_save(save_text(7, scouts_plans(7)[..19], pourings[..19]))
+  tab = open_save(scouts_save_text(7, weeks: 19))
   tab.click("Follow her advice")
   tab.click("Send the bees")
   for _ in 0..2 {
@@ -94,7 +94,7 @@ test "pouring everything right gives the same shelf as pouring it left" with tes
 
 test "an open jar that ends empty isn't shelved" with test_tabs {
   set_time_limit(120s)
-  tab = open_save(save_text(4242, scouts_plans(4242), scouts_game(4242).pourings))
+  tab = open_save(scouts_save_text(4242, weeks: 20))
   expect tab.texts(css("#takings :is(h2, dd), #blooms p")) == [
     "14 jars from summer no. 4242",
     "1,464",
@@ -104,4 +104,38 @@ test "an open jar that ends empty isn't shelved" with test_tabs {
   ]
   expect shelf(tab)[12..]
     == ["Jar 13: Prize Moonclover, 120 coins", "Jar 14: Plain Fenstar, 54 coins"]
+}
+
+test "a last week with no drops ends the summer with no pouring, and none to take back"
+    with test_tabs {
+  set_time_limit(120s)
+  tab = open_save(scouts_save_text(8, weeks: 19))
+  expect standing(tab) == ["Week 20", "1,591 coins", "20 of 30", "27 of 30"]
+  expect shelf(tab).size == 13
+  send(tab, List.filled(5, Flower.emberpoppy))
+  wait(1s)
+  (ending, saved) = (tab.screen(), tab.stored(:local, "diary"))
+  expect standing(tab) == ["Summer’s end", "1,591 coins"] and tab.is_disabled("Take back")
+  expect shelf(tab)[13..]
+    == ["Jar 14: Wildflower honey, 40 coins", "Jar 15: Mostly Blushwort, 81 coins"]
+
+  tab.press("u")
+  expect tab.stored(:local, "diary") == saved
+  tab.reload()
+  expect tab.screen() == ending and notices(tab) == []
+}
+
+test "the scores wait while the last nectar runs in, unless the keeper skips ahead" with test_tabs {
+  set_time_limit(120s)
+  tab = open_save(scouts_save_text(7, weeks: 19))
+  for key in ["f", "s"] { tab.press(key) }
+  wait(1s)
+  for key in ["f", "p"] { tab.press(key) }
+  wait(200ms)
+  expect tab.texts(css(".controls p, .speech, #takings")) == [
+    "16 drops gathered, 10 lost to crowding. That was the last flight.",
+    "The flowers are over. Let’s see what we missed.",
+  ]
+  tab.press("1")
+  expect tab.texts(css("#coins, #takings h2")) == ["1,725 coins", "16 jars from summer no. 7"]
 }
