@@ -1,15 +1,12 @@
 #!/usr/bin/env python3
 """Checks the built page with the browser's font size raised, which a page test can't do."""
-import functools
-import http.server
 import json
 import os
-import subprocess
 import sys
-import tempfile
-import threading
 
-# The three weeks of player.tests' `opening`.
+import chromium
+
+# The three weeks of saves.tests' `opening`.
 OPENING = [
     ["moonclover", "moonclover", "emberpoppy", "sunspur", "fenstar"],
     ["blushwort", "blushwort", "blushwort", "moonclover", "moonclover"],
@@ -35,82 +32,12 @@ const lines = element => {
 """
 
 
-class QuietFiles(http.server.SimpleHTTPRequestHandler):
-    def log_message(self, *_):
-        pass
-
-
-class Tab:
-    """A tab of Chromium, which takes commands on descriptor 3 and answers on 4."""
-
-    def __init__(self, profile, address):
-        program = os.environ.get("CHROME") or os.environ.get("CHROME_PATH") or "chromium"
-        flags = ["--headless", "--hide-scrollbars", "--remote-debugging-pipe"]
-        flags += ["--disable-background-networking", f"--user-data-dir={profile}"]
-        flags += ["--no-sandbox"] * (os.geteuid() == 0)
-        self.browser = subprocess.Popen(
-            ["sh", "-c", 'exec "$@" 3<&0 4>&1 <&- >/dev/null 2>&1', "sh", program, *flags],
-            stdin=subprocess.PIPE, stdout=subprocess.PIPE,
-        )
-        self.address, self.session, self.loaded = address, {}, set()
-        target = self.call("Target.createTarget", url="about:blank")
-        self.session = self.call("Target.attachToTarget", flatten=True, **target)
-        self.call("Page.enable")
-        self.call("Page.setLifecycleEventsEnabled", enabled=True)
-
-    def receive(self):
-        message = bytearray()
-        while (byte := self.browser.stdout.read(1)) != b"\0":
-            assert byte, "Chromium has stopped."
-            message += byte
-        news = json.loads(message)
-        if news.get("method") == "Page.lifecycleEvent" and news["params"]["name"] == "load":
-            self.loaded.add(news["params"]["loaderId"])
-        return news
-
-    def call(self, method, **params):
-        command = {"id": 1, "method": method, "params": params, **self.session}
-        self.browser.stdin.write(json.dumps(command).encode() + b"\0")
-        self.browser.stdin.flush()
-        while "id" not in (reply := self.receive()):
-            pass
-        assert "result" in reply, reply
-        return reply["result"]
-
-    def run(self, code):
-        expression = f"(async () => {{ {HELPERS}\n{code} }})()"
-        reply = self.call(
-            "Runtime.evaluate", expression=expression, awaitPromise=True, returnByValue=True
-        )
-        assert "exceptionDetails" not in reply, reply
-        return reply["result"].get("value")
-
-    def visit(self, path):
-        loader = self.call("Page.navigate", url=self.address + path)["loaderId"]
-        while loader not in self.loaded:
-            self.receive()
-
-    def open_save(self, summer, plans, pourings):
-        save = {"summer": summer, "plans": plans, "open_jars": 2, "pourings": pourings}
-        self.visit("/icon.svg")
-        self.run(f"localStorage.diary = JSON.stringify({json.dumps(save)})")
-        self.visit("/")
-        self.run("while (!all('.meadow').length) await frame()")
-
-    def press(self, key):
-        for kind in ["keyDown", "keyUp"]:
-            code = 9 if key == "Tab" else ord(key.upper())
-            self.call("Input.dispatchKeyEvent", type=kind, key=key, windowsVirtualKeyCode=code)
-
-    def resize(self, width, height):
-        self.call(
-            "Emulation.setDeviceMetricsOverride",
-            width=width, height=height, deviceScaleFactor=1, mobile=False,
-        )
-
-    def set_font_size(self, size):
-        self.call("Page.setFontSizes", fontSizes={"standard": size})
-        assert self.run("return getComputedStyle(all('html')[0]).fontSize") == f"{size}px"
+def open_save(tab, summer, plans, pourings):
+    save = {"summer": summer, "plans": plans, "open_jars": 2, "pourings": pourings}
+    tab.visit("/icon.svg")
+    tab.run(f"localStorage.diary = JSON.stringify({json.dumps(save)})")
+    tab.visit("/")
+    tab.run("while (!all('.meadow').length) await frame()")
 
 
 def jar_faults(tab):
@@ -136,7 +63,7 @@ def jar_faults(tab):
 
 
 def check_three_weeks(tab):
-    tab.open_save(7, OPENING, [[], [], []])
+    open_save(tab, 7, OPENING, [[], [], []])
     tab.set_font_size(24)
     assert tab.run("return all('#jar-left :is(h2, li, p)').map(words => words.textContent)") == [
         "Left jar 3 of 30", "Sunspur 3", "13 more Sunspur for 3 coins a drop.",
@@ -153,7 +80,7 @@ def check_jars(tab):
         ((14, [["emberpoppy"] * 5], [[]]), "Emberpoppy 13"),
         ((7, FIVE_WEEKS, [[], [], [], [], FLOWERS]), "Fenstar 1"),
     ]:
-        tab.open_save(*save)
+        open_save(tab, *save)
         assert shares in tab.run("return all('#open-jars li').map(row => row.textContent)")
         for size in range(16, 25):
             tab.set_font_size(size)
@@ -163,34 +90,39 @@ def check_jars(tab):
                     yield f"At size {size} and width {width}, {fault}."
 
 
-def check_choices(tab):
-    is_in_sight = """
-      const foot = box(all('#nectar footer')[0])
-      const is_in_sight = element => box(element).top >= 0 && box(element).bottom <= foot.top
+def count_in_sight(tab, selector):
+    """How many matches are in the window and above Pour's bar, which has to be in it too."""
+    return tab.run(f"""
       await frame()
-      return foot.bottom <= innerHeight + 1 &&
-    """.rstrip()
+      const bar = box(all('#nectar footer')[0])
+      if (bar.bottom > innerHeight + 1) return 0
+      const boxes = all({json.dumps(selector)}).map(box)
+      return boxes.filter(each => each.top >= 0 && each.bottom <= bar.top).length
+    """)
+
+
+def check_choices(tab):
     for size in [20, 24]:
         for width, height in [(320, 568), (844, 340), (844, 390), (1280, 500)]:
             where = f"At size {size} in {width} by {height}"
             tab.resize(width, height)
-            tab.open_save(7, FIVE_WEEKS, [[]] * 5)
+            open_save(tab, 7, FIVE_WEEKS, [[]] * 5)
             tab.set_font_size(size)
             tab.press("u")
-            if not tab.run(f"{is_in_sight} all('.choices li').filter(is_in_sight).length == 6"):
+            if count_in_sight(tab, ".choices li") != 6:
                 yield f"{where}, the choices aren't all in view."
 
             tab.run("scrollTo(0, 0)")
             for stop in range(12):
                 tab.press("Tab")
-                if not tab.run(f"{is_in_sight} all('.choices :focus').some(is_in_sight)"):
+                if count_in_sight(tab, ".choices :focus") != 1:
                     yield f"{where}, choice {stop + 1} has the focus out of sight."
 
 
 def check_meadow(tab):
     # Taking back and pouring again starts the nectar running in.
     for size in [20, 24]:
-        tab.open_save(7, FIVE_WEEKS, [[], [], [], [], FLOWERS])
+        open_save(tab, 7, FIVE_WEEKS, [[], [], [], [], FLOWERS])
         tab.set_font_size(size)
         for width in [320, 360, 390, 440, 641, 768, 1001, 1280, 1920]:
             tab.resize(width, 800)
@@ -216,7 +148,7 @@ def check_dry_week(tab):
     layout = "await frame(); return JSON.stringify(all('.meadow, .patch').map(box))"
     for width in [320, 390, 641, 768, 1001, 1280]:
         tab.resize(width, 640)
-        tab.open_save(1, [], [])
+        open_save(tab, 1, [], [])
         tab.set_font_size(24)
         for key in "55555s":
             tab.press(key)
@@ -230,16 +162,8 @@ CHECKS = [check_three_weeks, check_jars, check_choices, check_meadow, check_dry_
 
 
 def main():
-    files = functools.partial(QuietFiles, directory=os.environ["SITE"])
-    server = http.server.ThreadingHTTPServer(("127.0.0.1", 0), files)
-    threading.Thread(target=server.serve_forever, daemon=True).start()
-    with tempfile.TemporaryDirectory(ignore_cleanup_errors=True) as profile:
-        tab = Tab(profile, f"http://127.0.0.1:{server.server_port}")
-        try:
-            failures = [failure for check in CHECKS for failure in check(tab)]
-        finally:
-            tab.browser.terminate()
-            tab.browser.wait()
+    with chromium.open_tab(os.environ["SITE"], HELPERS) as tab:
+        failures = [failure for check in CHECKS for failure in check(tab)]
 
     sys.exit("\n".join(failures) or None)
 
