@@ -4,6 +4,7 @@ import widgets/toasts
 import widgets/tooltips
 import ./diary
 import ./keys
+import ./notice
 import ./session
 import ./views/anchor { MeadowAnchor }
 import ./views/bloom_chart { BloomChart }
@@ -11,7 +12,7 @@ import ./views/controls { Controls }
 import ./views/masthead { Masthead }
 import ./views/meadow { MeadowView }
 import ./views/nectar { Nectar }
-import ./views/new_summer { NewSummerDialog }
+import ./views/new_summer { NewSummerDialog, follow_link }
 import ./views/open_jar { OpenJars }
 import ./views/save_notice { SaveNotice }
 import ./views/scout_panel { ScoutPanel }
@@ -20,6 +21,17 @@ import ./views/takings { Takings }
 
 // A tab may have missed another's saves, so every save goes through the function that looks first.
 claim never uses Storage.set except [diary.save]
+
+task start_up {
+  // The link goes first. If it begins a summer over an unreadable save, then saving is what finds
+  // the damage, and so leaves its notice up.
+  follow_link()
+
+  // A notice comes once the board is drawn, as it would from another tab. If both were drawn at
+  // once, scrolling to waiting nectar would push the masthead out of the window.
+  await next_draw()
+  _ = diary.look_for_new_damage()
+}
 
 view Page() {
   var listener = shortcuts.Listener()
@@ -56,10 +68,10 @@ view Board() {
 
   // Pouring drops the rest of a damaged save, so a new notice is shown ahead of the choices.
   task show_notice {
-    restart on diary.loss
+    restart on notice.words
 
     if not session.is_waiting { return }
-    Window.scroll_into_view(if diary.loss is none { "choices" } else { "save-notice" })
+    Window.scroll_into_view(if notice.words is none { "choices" } else { "save-notice" })
   }
 
   <div class="board" class.is-at-jars={session.is_at_jars}>

@@ -50,3 +50,7 @@ pub fn scouts_save_text(summer: Summer, weeks: Int) -> Text {
 pub fn cut_save_text() -> Text {
   save_text(7, [opening[0][..1], opening[1], opening[2]], [[], [], []])
 }
+
+// The words of a damaged save's notice.
+pub const unreadable = "Your saved game couldn’t be read, so this is a new summer."
+pub const cut_short = "Part of your saved game couldn’t be used."

@@ -2,7 +2,7 @@
 // the pouring, so what's above the meadow may grow or shrink.
 import browser
 import page
-import ../diary
+import ../notice
 import ../session
 
 // Scrolling does it, with a gap where the page can't go back far enough, and more length where it
@@ -12,7 +12,7 @@ var least_scroll = 0.0
 
 // This is outside any view, so that it measures before the masthead or a notice is redrawn.
 task hold_meadow {
-  restart on session.plan, diary.loss
+  restart on session.plan, notice.words
 
   if session.plan.is_empty() { return }
   top = meadow_top()

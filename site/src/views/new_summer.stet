@@ -12,7 +12,7 @@ var proposed: Summer? = none
 pub fn propose() { @proposed = diary.random_summer() }
 
 // A link never replaces a readable save without asking, unless it's sound and no bees were sent.
-task follow_link {
+pub fn follow_link() {
   number = router.query("summer") else return
   router.replace("/")
   summer = Summer.of(number.to_int() else 0) else {

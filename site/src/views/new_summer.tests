@@ -2,7 +2,9 @@
 import test_tabs { BrowserTab, css, open_blank_tab, wait }
 import ../player { follow_scout, notices, open_page, open_save, place, resume, send }
 import ../rules/samples { plans_from }
-import ../saves { Format, cut_save_text, one_jar_text, opening, poured_left_text, save_text }
+import ../saves {
+  Format, cut_save_text, cut_short, one_jar_text, opening, poured_left_text, save_text, unreadable,
+}
 
 with test_tabs
 
@@ -174,7 +176,7 @@ test "with no game to clear, the dialog opens at its number" {
   expect tab.is_focused(css("dialog input")) and tab.count(css("dialog p")) == 0
 }
 
-const resumes = "Part of your saved game couldn’t be used. It resumes at week 1."
+const resumes = "{cut_short} It resumes at week 1."
 
 test "a link asks before it clears a save whose first week can't be played" {
   set_time_limit(120s)
@@ -211,7 +213,7 @@ test "a link begins its summer at once over a save that can't be read, and the n
   set_time_limit(120s)
   tab = open_save("honey", address: "/?summer=9")
   wait(3s)
-  expect notices(tab) == ["Your saved game couldn’t be read, so this is a new summer."]
+  expect notices(tab) == [unreadable]
   expect tab.stored(:local, "diary") == save_text(9, [], [])
   send(tab, opening[0])
   expect notices(tab) == []

@@ -1,21 +1,11 @@
-// Tells the keeper when the saved game couldn't all be used. It's in the page's flow, so that it
-// covers none of the controls.
-import ../diary { Loss }
+// The notice of a damaged save. It's in the page's flow, so that it covers none of the controls.
+import ../notice
 
 pub view SaveNotice() {
-  if diary.loss is some(loss) {
+  if notice.words is some(words) {
     <div id="save-notice" class="alert warning">
-      <p role="alert">{explain(loss)}</p>
-      <button class="small" on.click={diary.dismiss_loss()}>"Dismiss"</button>
+      <p role="alert">{words}</p>
+      <button class="small" on.click={notice.end()}>"Dismiss"</button>
     </div>
-  }
-}
-
-fn explain(loss: Loss) -> Text {
-  match loss {
-    :whole(true) => "Your saved game couldn’t be read, so this is a new summer."
-    :whole(false) => "Your saved game couldn’t be read."
-    :part(some(week)) => "Part of your saved game couldn’t be used. It resumes at week {week + 1}."
-    :part(none) => "Part of your saved game couldn’t be used."
   }
 }

@@ -1,8 +1,6 @@
 // Taking back a pouring, as the keeper meets it on the page.
 import test_tabs { BoundingBox, BrowserTab, css, wait }
-import ../player {
-  follow_scout, open_page, open_save, open_window, place, play, resume, send, standing, tap_at,
-}
+import ../player { follow_scout, open_page, open_save, open_window, place, play, resume, send, standing, tap_at }
 import ../rules/flowers { Flower }
 import ../rules/pouring { Pouring }
 import ../rules/samples { plans_from, scouts_game, scouts_plans }
