@@ -8,6 +8,8 @@
   grid-template-columns: minmax(0, 1fr) clamp(350px, 31vw, 400px);
   gap: 10px 16px;
   min-height: var(--height);
+
+  /* scrolling.stet holds the meadow still, so the browser mustn't try to as well. */
   overflow-anchor: none;
 }
 

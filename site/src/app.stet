@@ -4,9 +4,8 @@ import widgets/toasts
 import widgets/tooltips
 import ./diary
 import ./keys
-import ./notice
+import ./scrolling { BoardScroller, MeadowHolder }
 import ./session
-import ./views/anchor { MeadowAnchor }
 import ./views/bloom_chart { BloomChart }
 import ./views/controls { Controls }
 import ./views/masthead { Masthead }
@@ -40,12 +39,13 @@ view Page() {
     class="light"
     on.keydown={if @listener.press(event, keys.commands) is some(move) { keys.make(move) }}
   >
+    <MeadowHolder/>
     <Masthead/>
     <SaveNotice/>
     if session.ending is some(ending) {
       <Takings ending={ending}/>
     } else {
-      <MeadowAnchor><Board/></MeadowAnchor>
+      <BoardScroller><Board/></BoardScroller>
     }
     <Shelf/>
     if session.ending is some(ending) { <BloomChart ending={ending}/> }
@@ -56,25 +56,7 @@ view Page() {
 }
 
 view Board() {
-  // On a narrow screen the jars move above the meadow, and the page may be scrolled past them. If a
-  // short one can't show the choices too, it shows those instead.
-  task show_jars {
-    run while session.is_at_jars
-    restart on session.is_waiting
-
-    Window.scroll_into_view("open-jars")
-    if session.is_waiting { Window.scroll_into_view("choices") }
-  }
-
-  // Pouring drops the rest of a damaged save, so a new notice is shown ahead of the choices.
-  task show_notice {
-    restart on notice.words
-
-    if not session.is_waiting { return }
-    Window.scroll_into_view(if notice.words is none { "choices" } else { "save-notice" })
-  }
-
-  <div class="board" class.is-at-jars={session.is_at_jars}>
+  <div class="board" class.is-at-jars={scrolling.is_at_jars}>
     <MeadowView/>
     <Controls/>
     <aside>

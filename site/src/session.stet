@@ -7,6 +7,7 @@ import ./rules/honey { Drop, Side, earnings }
 import ./rules/meadow { Summer }
 import ./rules/pouring { Pouring, flowers_in, side_for }
 import ./rules/scout
+import ./scrolling
 
 const rolling_time = 900ms
 const time_a_drop = 45ms
@@ -19,17 +20,13 @@ var stage = Stage.choosing
 pub var plan: Plan = []
 pub var sent_right: Pouring = []
 
-// On a narrow screen, leaving the jars moves the meadow. So if a bee is placed while nectar runs
-// in, the page stays as it's laid out until the next pouring.
-var stays_at_jars = false
-
 pub live is_rolling = @stage is :rolling(_)
+pub live is_filling = @stage is :pouring(_)
 pub live game = if @is_rolling { diary.before_latest_week() } else { diary.game }
 pub live latest_rolls = diary.game.rolls.filter(roll => roll.week == diary.game.weeks_flown - 1)
 pub live readings = scout.read_patches(@game.rolls, @game.weeks_flown)
 pub live ending = if @stage is :choosing { @game.ending() } else { none }
 pub live is_waiting = @game.is_waiting()
-pub live is_at_jars = @is_waiting or @stage is :pouring(_) or @stays_at_jars
 pub live is_over = @ending is not none
 
 live drops_to_come = if @stage is :pouring(count) { count } else { 0 }
@@ -72,12 +69,12 @@ pub fn tumble() -> F64 {
 pub fn clear_choices() {
   set_plan([])
   @sent_right = []
-  @stays_at_jars = false
+  scrolling.release_jars()
 }
 
 // Any bees beyond those that the hive has are left out, and so are all of them while nectar waits.
 pub fn set_plan(take wanted: Plan) {
-  if @stage is :pouring(_) and not wanted.is_empty() { @stays_at_jars = true }
+  if @is_filling and not wanted.is_empty() { scrolling.keep_jars_above() }
   show_rolls.stop()
   show_pouring.stop()
   @stage = :choosing

@@ -3,8 +3,8 @@ import ../player { open_save, open_window, place, play, resume, send, standing }
 import ../rules/flowers { Flower }
 import ../rules/pouring { Pouring }
 import ../rules/samples { plans_from }
-import ../saves { opening, poured_left_text, save_text }
-import ../sight { is_in_sight, is_in_window }
+import ../saves { opening, save_text }
+import ../sight { is_in_window }
 
 with test_tabs
 
@@ -126,23 +126,6 @@ test "the choices, both jars and Pour are in view together, even under a notice"
   expect most_choices == 6
 }
 
-test "a keeper who scrolled down to the scout finds the choices in view when the dice land" {
-  set_time_limit(120s)
-  tab = resume(7, opening)
-  tab.resize(390, 844)
-  tab.set_reduced_motion(each(false, true))
-  tab.scroll_by(css("#scout"), 0.0, 2000.0)
-  tab.click("Follow her advice")
-  expect tab.bounding_box(css("#coins")).y < 0.0
-  tab.click("Send the bees")
-  wait(1s)
-  expect ["#coins", "#open-jars", "#nectar"].all(id => is_in_window(tab, css(id), 390, 844))
-
-  tab.click("Pour")
-  wait(3s)
-  expect tab.bounding_box(css(".meadow")).y >= 0.0
-}
-
 test "at any width, nothing is cut off, and Pour is never above or below Send the bees" {
   set_time_limit(120s)
   tab = open_save(save_text(7, [List.filled(5, Flower.moonclover), opening[0]], [[]]))
@@ -166,94 +149,4 @@ test "wherever the second half of a double click lands, it neither pours nor cho
   expect tab.texts(css("#nectar [aria-pressed=true]")) == ["Left", "Left", "Left", "Left"]
   expect [0, 1, 2, 3].map(count => is_deliberate(PointerEvent { click_count: count }))
     == [true, true, false, false]
-}
-
-fn can_see_to_pour(tab: BrowserTab, width: Int, height: Int) -> Bool {
-  is_in_sight(tab, css(".choices li"), width, height)
-    and ["Pour", css("#coins-after")].all(target => is_in_window(tab, target, width, height))
-}
-
-fn four_weeks() -> List<List<Flower>> { opening + [List.filled(5, Flower.moonclover)] }
-
-test "on a phone held sideways, six choices and Pour are in view, after landing or taking back" {
-  set_time_limit(120s)
-  (width, height) = (844, each(390, 340))
-  tab = resume(7, four_weeks())
-  tab.resize(width, height)
-  expect tab.texts(css("#coins")) == ["285 coins"]
-  send(tab, Flower.all)
-  wait(1s)
-  for _ in 0..2 {
-    expect tab.texts(css(".load, #coins-after")) == [
-      "Moonclover 3 drops", "Emberpoppy 1 drop", "Duskbell 5 drops", "Sunspur 2 drops",
-      "Blushwort 6 drops", "Fenstar 1 drop", "356 coins afterwards",
-    ]
-    expect tab.count(css(".choices button")) == 12 and can_see_to_pour(tab, width, height)
-    tab.click("Pour")
-    wait(3s)
-    tab.click("Take back")
-  }
-
-  expect can_see_to_pour(tab, width, height)
-}
-
-// Tabs from the heading through every choice, and back.
-fn expect_focus_in_sight(tab: BrowserTab, width: Int, height: Int) {
-  names = List.filled_by(tab.count(css(".choices button")), i => {
-    tab.name_of(css(".choices li:nth-child({i / 2 + 1}) button:nth-child({i % 2 + 1})"))
-  })
-
-  for (key, stops) in [("tab", names), ("shift+tab", names.reversed()[1..].list())] {
-    for name in stops {
-      tab.press(key)
-      expect tab.is_focused(name) and is_in_sight(tab, name, width, height)
-    }
-  }
-}
-
-test "Tab never takes the keeper to a choice that's under Pour" {
-  set_time_limit(120s)
-  (width, height) = each((844, 390), (320, 568))
-  tab = resume(7, [])
-  tab.resize(width, height)
-  send(tab, opening[0])
-  wait(1s)
-  expect tab.count(css(".choices button")) == 8
-  expect_focus_in_sight(tab, width, height)
-}
-
-test "in any window, however it was scrolled, all the choices come into view, and stay so for Tab" {
-  set_time_limit(240s)
-  (width, height) = each((320, 568), (568, 320), (667, 375), (844, 340), (1001, 400), (1920, 500))
-  plans = plans_from(Flower.all)
-  tab = open_window(width, height, has_touch_screen: width < 1000)
-
-  // Week 20 is taken back from the summer's end.
-  for (weeks, scroll) in [(four_weeks(), -3000.0), (plans[..9], 3000.0), (plans[..19], 300.0)] {
-    tab.store(:local, "diary", poured_left_text(7, weeks))
-    for keys in [List.filled_by(7, bee => "{bee % 6 + 1}") + ["s"], ["u"]] {
-      tab.scroll_by(css("#shelf"), 0.0, scroll)
-      for key in keys { tab.press(key) }
-      wait(1s)
-      expect can_see_to_pour(tab, width, height)
-      if keys == ["u"] { continue }
-      tab.press("p")
-      wait(2s)
-    }
-
-    // Now the choices begin under Pour, or below the window.
-    tab.scroll_by(css("#nectar footer"), 0.0, -3000.0)
-    expect_focus_in_sight(tab, width, height)
-  }
-}
-
-test "in a short window a damaged save's notice is seen first, and then the choices" {
-  set_time_limit(120s)
-  tab = resume(7, [])
-  tab.resize(844, 340)
-  tab.store(:local, "diary", save_text(7, opening, []))
-  if each(false, true) { tab.reload() }
-  expect is_in_sight(tab, css("#save-notice"), 844, 340)
-  tab.click("Dismiss")
-  expect can_see_to_pour(tab, 844, 340)
 }

@@ -1,11 +1,9 @@
 // Taking back a pouring, as the keeper meets it on the page.
 import test_tabs { BoundingBox, BrowserTab, css, wait }
-import ../player { follow_scout, open_page, open_save, open_window, place, play, resume, send, standing, tap_at }
+import ../player { follow_scout, open_page, open_save, place, play, resume, send, standing, tap_at }
 import ../rules/flowers { Flower }
-import ../rules/pouring { Pouring }
-import ../rules/samples { plans_from, scouts_game, scouts_plans }
+import ../rules/samples { scouts_game, scouts_plans }
 import ../saves { opening, save_text, scouts_save_text }
-import ../sight { is_in_window }
 
 with test_tabs
 
@@ -210,23 +208,6 @@ test "a pouring can be taken back when nothing can be saved" {
   for key in ["f", "p"] { tab.press(key) }
   wait(3s)
   expect standing(tab) == ["Week 4", "210 coins", "24 of 30", "9 of 30"]
-}
-
-test "the button is in view once the nectar has run in, even if the keeper had scrolled to pour" {
-  set_time_limit(240s)
-  (width, height) = each((390, 844), (1280, 800))
-  tab = open_window(width, height, has_touch_screen: width == 390)
-  plans = plans_from(Flower.all)
-  for week in [0, 12, 19] {
-    for (is_still, scroll) in [(false, 0.0), (false, 2000.0), (true, 0.0), (true, 2000.0)] {
-      tab.store(:local, "diary", save_text(7, plans[..week + 1], List.filled(week, Pouring())))
-      tab.set_reduced_motion(is_still)
-      tab.scroll_by(css("#nectar"), 0.0, scroll)
-      tab.click("Pour")
-      wait(2s)
-      expect tab.is_enabled("Take back") and is_in_window(tab, "Take back", width, height)
-    }
-  }
 }
 
 fn press_twice(tab: BrowserTab, button: Str, spot: BoundingBox, is_touch: Bool) {

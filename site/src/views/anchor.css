@@ -1,6 +1,0 @@
-.length {
-  position: absolute;
-  top: 0;
-  width: 1px;
-  visibility: hidden;
-}
