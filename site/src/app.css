@@ -20,8 +20,11 @@ aside {
   gap: 10px;
 }
 
+/* The words have a line of their own above the buttons, so the meadow gives up 20 pixels to it.
+   controls.css keeps that line up to 1170. In the four widths between, the meadow has its full
+   height and the buttons stand that much lower. Nothing depends on that, but making the two limits
+   the same would change the layout there. */
 @media (1001px <= width <= 1166px) {
-  /* The words have a line of their own above the buttons. */
   .board {
     --controls: 70px;
   }

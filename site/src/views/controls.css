@@ -15,7 +15,8 @@ p {
   font: italic 1.1rem / 1.15 var(--font-heading);
 }
 
-/* Here the buttons leave too little room beside them, so the words take one line above. */
+/* Here the buttons leave too little room beside them, so the words take one line above. In the
+   second range, app.css shortens the meadow to make room, and says why it stops at 1166. */
 @media (641px <= width <= 760px), (1001px <= width <= 1170px) {
   .controls {
     justify-content: end;

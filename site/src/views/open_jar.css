@@ -13,64 +13,69 @@ h2 {
   font-size: 1.05rem;
 }
 
-/* There's always room for six flowers and a hint of two lines, so that what's below holds still. */
-.contents {
+/* A jar has three layouts. In this one all of its words go above and below the picture, which
+   suits any size of text. The other two put some beside it, if the picture is left 56 pixels. */
+section {
   display: grid;
-  grid-template-columns: minmax(0, 76px) 6.2rem;
-  align-items: center;
-  column-gap: 2px;
-  min-height: 6rem;
+  grid-template-columns: minmax(0, 1fr);
+  align-content: start;
+}
+
+h2 small {
+  display: block;
+}
+
+.contents {
+  display: contents;
+}
+
+section :global(.recipe) {
+  order: 1;
 }
 
 .glass {
   width: 100%;
+  max-width: 76px;
   height: 96px;
 }
 
+/* There's always room for a hint of two lines, so that what's below holds still. */
 p {
   min-height: 2.5em;
   font-size: 0.8rem;
   line-height: 1.25;
 }
 
-/* Where large text would squeeze a picture below 56 pixels, all of the words go above and below. */
-@container (width < calc(2 * (6.2rem + 58px) + 12px)) {
-  section {
-    display: grid;
-    grid-template-columns: minmax(0, 1fr);
-    align-content: start;
-  }
+/* The names go beside the picture. Each of the two jars needs room for the picture, a gap and the
+   names, and the panel has its own gap between them. */
+@media (width > 380px) {
+  @container (width >= calc(2 * (56px + 2px + 6.2rem) + 12px)) {
+    section {
+      display: block;
+    }
 
-  .contents {
-    display: contents;
-  }
+    h2 small {
+      display: inline;
+    }
 
-  h2 small {
-    display: block;
-  }
-
-  section :global(.recipe) {
-    order: 1;
-  }
-
-  .glass {
-    max-width: 76px;
+    /* There's always room for six flowers, so that what's below holds still. */
+    .contents {
+      display: grid;
+      grid-template-columns: minmax(0, 76px) 6.2rem;
+      align-items: center;
+      column-gap: 2px;
+      min-height: 6rem;
+    }
   }
 }
 
-/* On a small phone the names go below, and the hint wraps beside the picture if there's room. */
-@media (max-width: 380px) {
-  @container (width >= calc(2 * (4.5rem + 58px) + 12px)) {
+/* On a small phone the names stay below, and the hint wraps beside the picture. */
+@media (width <= 380px) {
+  @container (width >= calc(2 * (56px + 2px + 4.5rem) + 12px)) {
     section {
-      display: grid;
       grid-template-columns: minmax(0, 70px) minmax(4.5rem, 1fr);
-      align-content: start;
       align-items: center;
       column-gap: 2px;
-    }
-
-    .contents {
-      display: contents;
     }
 
     h2, section :global(.cells), section :global(.recipe) {
@@ -79,10 +84,6 @@ p {
 
     h2 small {
       display: inline;
-    }
-
-    section :global(.recipe) {
-      order: 1;
     }
 
     .glass {
