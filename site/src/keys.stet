@@ -26,7 +26,10 @@ pub fn make(move: Move) {
   match move {
     :pick(flower) if session.is_waiting => session.switch_jar(flower)
     :pick(flower) => session.place_bee(flower)
-    :clear => session.set_plan([])
+    :clear => {
+      session.skip_ahead()
+      session.clear_bees()
+    }
     :repeat => session.repeat_last_week()
     :follow => session.follow_scout()
     :send => session.send_bees()

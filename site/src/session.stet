@@ -22,7 +22,11 @@ pub var sent_right: Pouring = []
 
 pub live is_rolling = @stage is :rolling(_)
 pub live is_filling = @stage is :pouring(_)
+
+// The game on show. It's diary.game, the saved one, except that it's a week behind while the dice
+// roll, so that nothing gives away how they'll land.
 pub live game = if @is_rolling { diary.before_latest_week() } else { diary.game }
+
 pub live latest_rolls = diary.game.rolls.filter(roll => roll.week == diary.game.weeks_flown - 1)
 pub live readings = scout.read_patches(@game.rolls, @game.weeks_flown)
 pub live ending = if @stage is :choosing { @game.ending() } else { none }
@@ -31,7 +35,7 @@ pub live is_over = @ending is not none
 
 live drops_to_come = if @stage is :pouring(count) { count } else { 0 }
 pub live poured: List<Drop> = @game.drops[..max(0, @game.drops.size - @drops_to_come)]
-pub live falling_drop: Drop? = if @stage is :pouring(_) { @poured.last() } else { none }
+pub live falling_drop: Drop? = if @is_filling { @poured.last() } else { none }
 pub live coins = earnings(@poured)
 
 pub live workers = @game.week().map(week => workers_in(week)) else 0
@@ -66,23 +70,39 @@ pub fn tumble() -> F64 {
   (1.0 - F64((Clock.now() - since).ms()) / F64(rolling_time.ms())).clamp(0.0, 1.0)
 }
 
+// Ends the rolling of the dice or the filling of the jars, and so shows the saved game at once.
+pub fn skip_ahead() {
+  show_rolls.stop()
+  show_pouring.stop()
+  @stage = :choosing
+}
+
+// This is for when the saved game has changed, so that no choice is carried into another week.
 pub fn clear_choices() {
-  set_plan([])
+  skip_ahead()
+  clear_bees()
   @sent_right = []
   scrolling.release_jars()
 }
 
+pub fn clear_bees() { @plan = [] }
+
 // Any bees beyond those that the hive has are left out, and so are all of them while nectar waits.
-pub fn set_plan(take wanted: Plan) {
-  if @is_filling and not wanted.is_empty() { scrolling.keep_jars_above() }
-  show_rolls.stop()
-  show_pouring.stop()
-  @stage = :choosing
+fn set_plan(take wanted: Plan) {
   wanted.truncate(if @is_waiting { 0 } else { @workers })
   @plan = wanted
 }
 
-pub fn place_bee(flower: Flower) { set_plan(@plan + [flower]) }
+// A keeper who reaches for the bees doesn't wait for the dice or the jars.
+fn turn_to_bees() {
+  if @is_filling { scrolling.keep_jars_above() }
+  skip_ahead()
+}
+
+pub fn place_bee(flower: Flower) {
+  turn_to_bees()
+  set_plan(@plan + [flower])
+}
 
 pub fn recall_bee(flower: Flower) {
   at = @plan.find_last_where(other => other == flower) else return
@@ -90,20 +110,25 @@ pub fn recall_bee(flower: Flower) {
 }
 
 pub fn repeat_last_week() {
-  if @can_repeat { set_plan(diary.latest_plan) }
+  if not @can_repeat { return }
+  turn_to_bees()
+  set_plan(diary.latest_plan)
 }
 
 // While the dice are rolling, the advice on show is still last week's.
 pub fn follow_scout() {
   if not @can_follow { return }
-  if @is_waiting { @sent_right = @pouring_advice } else { set_plan(@advice) }
+  if @is_waiting { @sent_right = @pouring_advice } else {
+    turn_to_bees()
+    set_plan(@advice)
+  }
 }
 
 pub fn send_bees() {
   if not @is_ready { return }
 
   is_recorded = diary.record_plan(@plan)
-  set_plan([])
+  clear_bees()
   if is_recorded and not prefers_stillness() { show_rolls() }
 }
 

@@ -8,7 +8,7 @@ pub view Controls() {
     <button disabled={not session.can_repeat} on.click={session.repeat_last_week()}>
       "Same again"
     </button>
-    <button disabled={session.plan.is_empty()} on.click={session.set_plan([])}>"Clear"</button>
+    <button disabled={session.plan.is_empty()} on.click={session.clear_bees()}>"Clear"</button>
     <TakeBack/>
     <button class="primary" disabled={not session.is_ready} on.click={session.send_bees()}>
       "Send the bees"

@@ -4,6 +4,7 @@ import ../rules/flowers { Flower }
 import ../rules/honey { Side, earnings, open_jar }
 import ../rules/pouring { drops_from, flowers_in, jars_after, pour_out, side_for }
 import ../session
+import ./clicks { is_deliberate }
 import ./jar { Shares }
 import ./swatch { FlowerName }
 
@@ -71,7 +72,3 @@ view Choice(flower: Flower) {
     </div>
   </li>
 }
-
-// Sending, pouring and taking back each rearrange the page, so another button may appear under the
-// second half of a double click.
-pub fn is_deliberate(event: PointerEvent) -> Bool { event.click_count < 2 }

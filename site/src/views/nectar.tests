@@ -147,6 +147,4 @@ test "wherever the second half of a double click lands, it neither pours nor cho
   tab.press("enter")
   expect tab.stored(:local, "diary") == save_text(7, opening[..1], [])
   expect tab.texts(css("#nectar [aria-pressed=true]")) == ["Left", "Left", "Left", "Left"]
-  expect [0, 1, 2, 3].map(count => is_deliberate(PointerEvent { click_count: count }))
-    == [true, true, false, false]
 }

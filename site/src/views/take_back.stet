@@ -1,6 +1,6 @@
 // The button that undoes a pouring, which is under the meadow and at the summer's end.
 import ../session
-import ./nectar { is_deliberate }
+import ./clicks { is_deliberate }
 
 pub view TakeBack() {
   <button
