@@ -23,7 +23,8 @@ pub fn damage_in(text: Str, replay: fn(Diary) -> Game) -> Damage? {
 
 // A replay stops at the first plan or pouring that can't be used.
 fn is_all_played(saved: Diary, resumed: Game) -> Bool {
-  resumed.weeks_flown == saved.plans.size and resumed.pourings.starts_with(saved.chosen())
+  resumed.weeks_flown == saved.plans.size
+    and resumed.pourings.starts_with(saved.pourings_to_replay())
 }
 
 // The JSON reader skips a field that it doesn't know, so a save whose "plans" is misnamed reads as

@@ -20,11 +20,12 @@ pub data Diary {
 
 Diary is Json
 
-pub fn Diary.chosen(self) -> List<Pouring> {
+// A save from when there was one jar has every week poured left.
+pub fn Diary.pourings_to_replay(self) -> List<Pouring> {
   @pourings else List.filled(if @open_jars == 1 { @plans.size } else { 0 }, Pouring())
 }
 
-fn Diary.replay(self) -> Game { Game.replay(@summer, @plans, @chosen()) }
+fn Diary.replay(self) -> Game { Game.replay(@summer, @plans, @pourings_to_replay()) }
 
 var first_summer = random_summer()
 

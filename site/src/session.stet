@@ -13,15 +13,17 @@ const rolling_time = 900ms
 const time_a_drop = 45ms
 
 // Sending the bees and pouring are each settled and saved at once. The stages only delay showing
-// them, so they can be cut short at any moment.
-type Stage = choosing | rolling(since: Moment) | pouring(drops_to_come: Int)
+// them, as the dice roll or the jars fill, so they can be cut short at any moment.
+type Stage = choosing | rolling(since: Moment) | filling(drops_to_come: Int)
 
 var stage = Stage.choosing
+
+// The choices that are being made, of patches for the bees and of jars for their nectar.
 pub var plan: Plan = []
-pub var sent_right: Pouring = []
+pub var pouring: Pouring = []
 
 pub live is_rolling = @stage is :rolling(_)
-pub live is_filling = @stage is :pouring(_)
+pub live is_filling = @stage is :filling(_)
 
 // The game on show. It's diary.game, the saved one, except that it's a week behind while the dice
 // roll, so that nothing gives away how they'll land.
@@ -33,7 +35,7 @@ pub live ending = if @stage is :choosing { @game.ending() } else { none }
 pub live is_waiting = @game.is_waiting()
 pub live is_over = @ending is not none
 
-live drops_to_come = if @stage is :pouring(count) { count } else { 0 }
+live drops_to_come = if @stage is :filling(count) { count } else { 0 }
 pub live poured: List<Drop> = @game.drops[..max(0, @game.drops.size - @drops_to_come)]
 pub live falling_drop: Drop? = if @is_filling { @poured.last() } else { none }
 pub live coins = earnings(@poured)
@@ -73,7 +75,7 @@ pub fn tumble() -> F64 {
 // Ends the rolling of the dice or the filling of the jars, and so shows the saved game at once.
 pub fn skip_ahead() {
   show_rolls.stop()
-  show_pouring.stop()
+  show_filling.stop()
   @stage = :choosing
 }
 
@@ -81,7 +83,7 @@ pub fn skip_ahead() {
 pub fn clear_choices() {
   skip_ahead()
   clear_bees()
-  @sent_right = []
+  @pouring = []
   scrolling.release_jars()
 }
 
@@ -118,7 +120,9 @@ pub fn repeat_last_week() {
 // While the dice are rolling, the advice on show is still last week's.
 pub fn follow_scout() {
   if not @can_follow { return }
-  if @is_waiting { @sent_right = @pouring_advice } else {
+  if @is_waiting {
+    @pouring = @pouring_advice
+  } else {
     turn_to_bees()
     set_plan(@advice)
   }
@@ -134,28 +138,28 @@ pub fn send_bees() {
 
 // A flower that brought no drops has no jar to choose.
 pub fn choose_jar(flower: Flower, side: Side) {
-  @sent_right = flowers_in(@game.waiting).filter(other => {
-    (if other == flower { side } else { side_for(@sent_right, other) }) == :right
+  @pouring = flowers_in(@game.waiting).filter(other => {
+    (if other == flower { side } else { side_for(@pouring, other) }) == :right
   })
 }
 
 pub fn switch_jar(flower: Flower) {
-  choose_jar(flower, if @sent_right.has(flower) { :left } else { :right })
+  choose_jar(flower, if @pouring.has(flower) { :left } else { :right })
 }
 
 pub fn pour() {
   if not @is_waiting { return }
 
   drops = @game.waiting.size
-  is_recorded = diary.record_pouring(@sent_right)
+  is_recorded = diary.record_pouring(@pouring)
   clear_choices()
-  if is_recorded and not prefers_stillness() { show_pouring(drops) }
+  if is_recorded and not prefers_stillness() { show_filling(drops) }
 }
 
 pub fn take_back() {
-  pouring = diary.take_back_pouring() else return
+  taken_back = diary.take_back_pouring() else return
   clear_choices()
-  @sent_right = pouring
+  @pouring = taken_back
 }
 
 action show_rolls() {
@@ -166,11 +170,11 @@ action show_rolls() {
   @stage = :choosing
 }
 
-action show_pouring(drops: Int) {
+action show_filling(drops: Int) {
   restart if running
 
   for count in reverse 0..drops {
-    @stage = :pouring(count)
+    @stage = :filling(count)
     await sleep(time_a_drop)
   }
 

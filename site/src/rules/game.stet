@@ -61,7 +61,7 @@ spec fn visits(rolls: [Roll], flower: Flower, week: Int) -> Int {
 }
 
 // A smaller party never goes before a larger.
-spec fn may_precede(first: Flower, second: Flower, plan: [Flower]) -> Bool {
+spec fn party_may_precede(first: Flower, second: Flower, plan: [Flower]) -> Bool {
   plan.count(other => other == first) >= plan.count(other => other == second)
 }
 
@@ -181,7 +181,7 @@ pub fn Game.send(edit self, plan: [Flower]) -> Bool {
   // The week's rolls, and so its drops, have the larger parties first.
   claim every later in (old @rolls.size)..@rolls.size {
     every earlier in (old @rolls.size)..later {
-      may_precede(@rolls[earlier].flower, @rolls[later].flower, plan)
+      party_may_precede(@rolls[earlier].flower, @rolls[later].flower, plan)
     }
   }
 
@@ -200,7 +200,7 @@ pub fn Game.send(edit self, plan: [Flower]) -> Bool {
     }
 
     invariant every i in (old @rolls.size)..@rolls.size {
-      every later in at..order.size { may_precede(@rolls[i].flower, order[later], plan) }
+      every later in at..order.size { party_may_precede(@rolls[i].flower, order[later], plan) }
     }
 
     @send_party(flower, week, bees_at(plan, flower))
@@ -261,7 +261,7 @@ pub fn bees_at(plan: [Flower], flower: Flower) -> Int { plan.count(other => othe
 fn party_order(plan: [Flower]) -> List<Flower> {
   claim every flower: Flower { result.count(other => other == flower) == 1 }
   claim every later in 0..result.size {
-    every earlier in 0..later { may_precede(result[earlier], result[later], plan) }
+    every earlier in 0..later { party_may_precede(result[earlier], result[later], plan) }
   }
 
   Flower.all.sorted_by(flower => -bees_at(plan, flower))

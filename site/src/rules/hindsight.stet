@@ -85,7 +85,7 @@ pub fn scouts_earnings(meadow: Meadow) -> Int {
 
 // What it earns for a keeper who knows every die's faces, though not how they'll land. She shares
 // out her bees and pours as the scout does, so this is a good score and not the best possible.
-pub fn almanacs_earnings(meadow: Meadow) -> Int {
+pub fn informed_earnings(meadow: Meadow) -> Int {
   earnings_by(meadow.summer, (_, week) => informed_plan(meadow, week))
 }
 

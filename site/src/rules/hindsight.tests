@@ -20,10 +20,10 @@ test "a keeper who stays at one patch catches its whole bloom, and misses the re
 test "scouting beats scattering, and knowing the dice beats scouting" {
   summer = each(1..=10)
   scattered = earnings(poured_left(summer, plans_from(Flower.all)).drops)
-  expect scattered < scouts_earnings(Meadow(summer)) < almanacs_earnings(Meadow(summer))
+  expect scattered < scouts_earnings(Meadow(summer)) < informed_earnings(Meadow(summer))
 }
 
 test "both rivals pour by the scout's rule" {
-  expect (scouts_earnings(Meadow(7)), almanacs_earnings(Meadow(7))) == (1725, 2042)
-  expect (scouts_earnings(Meadow(4242)), almanacs_earnings(Meadow(4242))) == (1464, 1863)
+  expect (scouts_earnings(Meadow(7)), informed_earnings(Meadow(7))) == (1725, 2042)
+  expect (scouts_earnings(Meadow(4242)), informed_earnings(Meadow(4242))) == (1464, 1863)
 }

@@ -13,6 +13,10 @@ pub table Side | title: Str {
 // for the left unless it's poured right.
 pub data Drop { roll: Int, flower: Flower, side: Side = :left }
 
+pub fn count_drops(drops: [Drop], flower: Flower) -> Int {
+  drops.count(drop => drop.flower == flower)
+}
+
 // A jar's grade goes by how many of its drops came from one flower.
 pub table Grade | least_drops: Int | coins_a_drop: Int {
   blend         | 0                | 2
@@ -91,8 +95,6 @@ pub fn open_jar(drops: [Drop], side: Side) -> Jar {
 
 pub fn Jar.is_full(self) -> Bool { @drops.size == jar_size }
 
-pub fn Jar.drops_of(self, flower: Flower) -> Int { @drops.count(drop => drop.flower == flower) }
-
 // How many of the jar's drops each roll brought, in the order in which they were poured.
 pub fn Jar.drops_by_roll(self) -> Map<Int, Int> {
   claim every roll: Int {
@@ -116,12 +118,12 @@ pub fn Jar.flowers(self) -> List<Flower> {
     }
   }
 
-  present = Flower.all.filter(flower => @drops_of(flower) > 0)
+  present = Flower.all.filter(flower => count_drops(@drops, flower) > 0)
   prove every flower: Flower {
     present.count(other => other == flower) == min(1, share_of(self, flower))
   }
 
-  present.sorted_by(flower => -@drops_of(flower))
+  present.sorted_by(flower => -count_drops(@drops, flower))
 }
 
 pub fn Jar.leader(self) -> Flower? {
@@ -140,7 +142,7 @@ pub fn Jar.grade(self) -> Grade {
 }
 
 fn Jar.reaches(self, grade: Grade) -> Bool {
-  Flower.all.any(flower => @drops_of(flower) >= grade.least_drops)
+  Flower.all.any(flower => count_drops(@drops, flower) >= grade.least_drops)
 }
 
 // The coins a drop that the jar would pay, if its leading flower filled the rest of it.
@@ -165,7 +167,9 @@ pub fn Jar.best_rate(self) -> Int {
 }
 
 fn Jar.can_reach(self, grade: Grade) -> Bool {
-  Flower.all.any(flower => @drops_of(flower) + jar_size - @drops.size >= grade.least_drops)
+  Flower.all.any(
+    flower => count_drops(@drops, flower) + jar_size - @drops.size >= grade.least_drops
+  )
 }
 
 // One flower has more than half of the jar's drops, but too few to pay extra.
@@ -174,7 +178,7 @@ pub fn Jar.is_plain(self) -> Bool {
     2 * share_of(self, flower) > @drops.size and share_of(self, flower) < 16
   })
 
-  @grade() == :blend and Flower.all.any(flower => 2 * @drops_of(flower) > @drops.size)
+  @grade() == :blend and Flower.all.any(flower => 2 * count_drops(@drops, flower) > @drops.size)
 }
 
 pub fn Jar.name(self) -> Text {

@@ -1,6 +1,6 @@
 // Pouring a week's nectar: which side each drop goes to, and in what order.
 import ./flowers { Flower }
-import ./honey { Drop, Jar, Side, fill_jars, open_jar }
+import ./honey { Drop, Jar, Side, count_drops, fill_jars, open_jar }
 
 // The flowers whose nectar goes right. The rest goes left.
 pub type Pouring = List<Flower>
@@ -11,13 +11,9 @@ pub fn side_for(pouring: [Flower], flower: Flower) -> Side {
   if pouring.has(flower) { :right } else { :left }
 }
 
-pub fn drops_from(drops: [Drop], flower: Flower) -> Int {
-  drops.count(drop => drop.flower == flower)
-}
-
 // The flowers that brought drops, in the meadow's order.
 pub fn flowers_in(waiting: [Drop]) -> List<Flower> {
-  Flower.all.filter(flower => drops_from(waiting, flower) > 0)
+  Flower.all.filter(flower => count_drops(waiting, flower) > 0)
 }
 
 // A pouring can't be used if it names a flower that brought nothing.
@@ -44,7 +40,11 @@ pub fn pour_out(waiting: [Drop], pouring: [Flower], poured: [Drop]) -> List<Drop
   // The left is poured before the right, and on each side the open jar's leader goes first.
   claim every later in 0..result.size {
     every earlier in 0..later {
-      may_precede(result[earlier], result[later], open_jar(poured, result[later].side).leader())
+      drop_may_precede(
+        result[earlier],
+        result[later],
+        open_jar(poured, result[later].side).leader(),
+      )
     }
   }
 
@@ -67,7 +67,7 @@ pub spec fn is_in_roll_order(drops: [Drop]) -> Bool {
   }
 }
 
-spec fn may_precede(first: Drop, second: Drop, leader: Flower?) -> Bool {
+spec fn drop_may_precede(first: Drop, second: Drop, leader: Flower?) -> Bool {
   if first.side != second.side { return first.side == :left }
   first.flower == leader or second.flower != leader
 }

@@ -2,8 +2,8 @@
 // meadow, so she knows just what the beekeeper does.
 import ./calendar { Week, most_workers, week_count, workers_in }
 import ./flowers { Flower }
-import ./honey { Drop }
-import ./pouring { Pouring, drops_from, flowers_in, jars_after, suits }
+import ./honey { Drop, count_drops }
+import ./pouring { Pouring, flowers_in, jars_after, suits }
 import ./rolls { Face, Roll, highest_face }
 
 // The trust in a roll from last week. It's large enough to be halved for every week of the summer.
@@ -307,7 +307,7 @@ pub fn advise_pouring(waiting: [Drop], poured: [Drop], week: Week) -> Pouring {
   all_pourings(waiting).min_by(
     pouring => (
       -value_of(waiting, pouring, poured, week),
-      pouring.sum(flower => drops_from(waiting, flower)),
+      pouring.sum(flower => count_drops(waiting, flower)),
     )
   ) else panic("pouring it all left is always a choice")
 }

@@ -1,7 +1,7 @@
 // One jar: its picture, and what it's made of.
 import ../paint/jars { paint_jar }
 import ../rules/flowers { Flower }
-import ../rules/honey { Jar, jar_size }
+import ../rules/honey { Jar, count_drops, jar_size }
 import ./picture { Picture }
 import ./swatch { FlowerName }
 
@@ -24,7 +24,7 @@ pub view Cells(jar: Jar) {
   <div class="cells" aria-hidden="true">
     for flower in jar.flowers() {
       honey = flower.honey
-      for cell in 0..jar.drops_of(flower) key cell {
+      for cell in 0..count_drops(jar.drops, flower) key cell {
         <span style.background-color="rgb({honey.red} {honey.green} {honey.blue})"></span>
       }
     }
@@ -36,7 +36,7 @@ pub view Cells(jar: Jar) {
 pub view Shares(jar: Jar) {
   <ul class="recipe">
     for flower in jar.flowers() {
-      <li><FlowerName flower={flower}/>" {jar.drops_of(flower)}"</li>
+      <li><FlowerName flower={flower}/>" {count_drops(jar.drops, flower)}"</li>
     }
   </ul>
 }

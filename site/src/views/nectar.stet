@@ -1,8 +1,8 @@
 // The nectar that's waiting, the choice of a jar for each flower's, and what would come of it.
 import ../rules/calendar { week_count }
 import ../rules/flowers { Flower }
-import ../rules/honey { Side, earnings, open_jar }
-import ../rules/pouring { drops_from, flowers_in, jars_after, pour_out, side_for }
+import ../rules/honey { Side, count_drops, earnings, open_jar }
+import ../rules/pouring { flowers_in, jars_after, pour_out, side_for }
 import ../session
 import ./clicks { is_deliberate }
 import ./jar { Shares }
@@ -10,10 +10,10 @@ import ./swatch { FlowerName }
 
 pub view Nectar() {
   live game = session.game
-  live after = @game.drops + pour_out(@game.waiting, session.sent_right, @game.drops)
+  live after = @game.drops + pour_out(@game.waiting, session.pouring, @game.drops)
 
   // The last pouring of the summer seals the open jars too.
-  live sealed = jars_after(@game.waiting, session.sent_right, @game.drops)
+  live sealed = jars_after(@game.waiting, session.pouring, @game.drops)
     .filter(jar => jar.is_full() or @game.weeks_flown == week_count)
 
   <section id="nectar" class="panel">
@@ -55,7 +55,7 @@ view Choice(flower: Flower) {
       <div class="load">
         <FlowerName flower={flower}/>
         " "
-        <b>{drops_from(session.game.waiting, flower).with_noun("drop", "drops")}</b>
+        <b>{count_drops(session.game.waiting, flower).with_noun("drop", "drops")}</b>
       </div>
       <small>"Rolled {@faces.join(", ")}"</small>
     </div>
@@ -63,7 +63,7 @@ view Choice(flower: Flower) {
       for side in Side.all {
         <button
           aria-label="{flower.title} {side.name}"
-          aria-pressed={side == side_for(session.sent_right, flower)}
+          aria-pressed={side == side_for(session.pouring, flower)}
           on.click={if is_deliberate(event) { session.choose_jar(flower, side) }}
         >
           {side.title}

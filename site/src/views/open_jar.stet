@@ -1,5 +1,5 @@
 // The two jars that are being filled, and what it would take to raise each one's grade.
-import ../rules/honey { Grade, Jar, Side, jar_size, open_jar }
+import ../rules/honey { Grade, Jar, Side, count_drops, jar_size, open_jar }
 import ../session
 import ./jar { Cells, JarPicture, Shares }
 
@@ -28,7 +28,7 @@ fn prospect(jar: Jar) -> Text {
   leader = jar.leader() else return "{Grade.varietal.least_drops} drops from one flower pay extra."
   room = jar_size - jar.drops.size
   for grade in Grade.all {
-    needed = grade.least_drops - jar.drops_of(leader)
+    needed = grade.least_drops - count_drops(jar.drops, leader)
     if 0 < needed <= room {
       return "{needed} more {leader.title} for {grade.coins_a_drop} coins a drop."
     }

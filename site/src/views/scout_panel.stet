@@ -95,10 +95,10 @@ fn speech(readings: [Reading], advice: [Flower]) -> Text {
   sentences.join(" ")
 }
 
-fn pouring_speech(right: [Flower], waiting: [Drop]) -> Text {
-  if right.is_empty() { return "I’d pour it all left." }
-  if right == flowers_in(waiting) { return "I’d pour it all right." }
-  "I’d pour {listed(right.map(flower => "{flower.title}"))} right, and the rest left."
+fn pouring_speech(pouring: [Flower], waiting: [Drop]) -> Text {
+  if pouring.is_empty() { return "I’d pour it all left." }
+  if pouring == flowers_in(waiting) { return "I’d pour it all right." }
+  "I’d pour {listed(pouring.map(flower => "{flower.title}"))} right, and the rest left."
 }
 
 fn party(flower: Flower, advice: [Flower]) -> Text {

@@ -1,6 +1,6 @@
 // What the summer earned, beside what two other keepers would have earned from the same dice.
 import ../rules/game { Ending }
-import ../rules/hindsight { almanacs_earnings, scouts_earnings }
+import ../rules/hindsight { informed_earnings, scouts_earnings }
 import ../rules/honey { earnings, fill_jars }
 import ./new_summer
 import ./take_back { TakeBack }
@@ -8,8 +8,8 @@ import ./take_back { TakeBack }
 pub view Takings(ending: Ending) {
   live coins = earnings(ending.drops)
   live scouts = scouts_earnings(ending.meadow)
-  live almanacs = almanacs_earnings(ending.meadow)
-  live most = max(@coins, max(@scouts, @almanacs))
+  live informed = informed_earnings(ending.meadow)
+  live most = max(@coins, max(@scouts, @informed))
 
   <section id="takings">
     <div>
@@ -17,7 +17,7 @@ pub view Takings(ending: Ending) {
         "{fill_jars(ending.drops).size.with_noun("jar", "jars")} from summer no. {ending.meadow.summer}"
       </h2>
       <p>
-        "{verdict(@coins, @scouts, @almanacs)} Pick up any jar to see where its drops came from."
+        "{verdict(@coins, @scouts, @informed)} Pick up any jar to see where its drops came from."
       </p>
       <div class="row">
         <button class="primary" on.click={new_summer.propose()}>"Play another summer"</button>
@@ -28,7 +28,7 @@ pub view Takings(ending: Ending) {
     <dl>
       <Bar label="You" coins={@coins} most={@most}/>
       <Bar label="The scout on her own" coins={@scouts} most={@most}/>
-      <Bar label="A keeper who knew the dice" coins={@almanacs} most={@most}/>
+      <Bar label="A keeper who knew the dice" coins={@informed} most={@most}/>
     </dl>
   </section>
 }
@@ -41,9 +41,9 @@ view Bar(label: Str, coins: Int, most: Int) {
   </dd>
 }
 
-fn verdict(coins: Int, scouts: Int, almanacs: Int) -> Text {
+fn verdict(coins: Int, scouts: Int, informed: Int) -> Text {
   gap = (coins - scouts).abs().with_noun("coin", "coins")
-  if coins > max(scouts, almanacs) { return "You beat even the keeper who knew the dice!" }
+  if coins > max(scouts, informed) { return "You beat even the keeper who knew the dice!" }
   if coins > scouts { return "You beat the scout by {gap}." }
   if coins == scouts { "You and the scout came out even." } else { "The scout beat you by {gap}." }
 }
