@@ -1,5 +1,4 @@
 // Judges how much of a saved text can be used. notice.stet tells the keeper.
-import json
 import ./diary { Diary }
 import ./rules/calendar { Week }
 import ./rules/flowers { Flower }
@@ -8,10 +7,8 @@ import ./rules/game { Game }
 // A summer that's over has no week to resume at.
 pub type Damage = unreadable | partly_usable(resumes_at: Week?)
 
-// It's none for a sound save. Only diary.stet may replay a game, so that's passed in.
-pub fn damage_in(text: Str, replay: fn(Diary) -> Game) -> Damage? {
-  saved = json.try_decode<Diary>(text) else return :unreadable
-  resumed = replay(saved)
+// The text was read as `saved`, which replayed as far as `resumed`. A sound save gives none.
+pub fn damage_in(text: Str, saved: Diary, resumed: Game) -> Damage? {
   if is_all_played(saved, resumed)
       and not has_lost_plans(saved, text)
       and not has_lost_pourings(saved) {

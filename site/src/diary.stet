@@ -35,13 +35,7 @@ live slot =
 // The slot doesn't say what it couldn't use, or report another tab's save if it can't read it. So
 // this file also keeps the text as it last read it, and watches for changes.
 var saved_text: Text? = none
-
-live damage: Damage? = if @saved_text is some(text) {
-  damage_in(text, saved => saved.replay())
-} else {
-  none
-}
-
+live damage: Damage? = if @saved_text is some(text) { judge(text) } else { none }
 live other_tabs = storage.watch("diary", on.outside_change: _ = look_for_new_damage())
 
 pub live game = @slot.value.replay()
@@ -111,6 +105,12 @@ pub fn look_for_new_damage() -> Damage? {
   }
 
   @damage
+}
+
+// The replay is done here, since damage.stet could learn the dice if it had the means.
+fn judge(text: Str) -> Damage? {
+  saved = json.try_decode<Diary>(text) else return :unreadable
+  damage_in(text, saved, resumed: saved.replay())
 }
 
 // Returns whether the text has changed.
